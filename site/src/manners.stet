@@ -1,0 +1,80 @@
+// The rules that a player can write, and how a bird picks one.
+import ./senses { Senses }
+import ./warmth { Warmth, chilled_below, freezing_below, too_warm_from }
+
+pub table Feeling | label: Str {
+  anything        | "feeling anything"
+  freezing        | "freezing"
+  chilled         | "chilled or colder"
+  cozy            | "cozy or warmer"
+  too_warm        | "too warm"
+}
+
+pub table Place | label: Str {
+  anywhere      | "anywhere"
+  on_edge       | "on the edge"
+  inside        | "inside"
+  in_wind       | "in the wind"
+  sheltered     | "out of the wind"
+  by_freezing   | "by a freezing bird"
+  by_chilled    | "by a chilled bird"
+  by_too_warm   | "by a too-warm bird"
+}
+
+pub table Action | label: Str {
+  stand_still    | "stand still"
+  walk_downwind  | "walk downwind"
+  walk_upwind    | "walk upwind"
+  circle         | "circle the huddle"
+  push_in        | "push toward warmth"
+  make_room      | "make room"
+}
+
+pub data Rule { feeling: Feeling, place: Place, action: Action }
+
+pub fn Feeling.fits(self, warmth: Warmth) -> Bool {
+  match self {
+    :anything => true
+    :freezing => warmth < freezing_below
+    :chilled => warmth < chilled_below
+    :cozy => warmth >= chilled_below
+    :too_warm => warmth >= too_warm_from
+  }
+}
+
+fn Place.fits(self, felt: Senses) -> Bool {
+  match self {
+    :anywhere => true
+    :on_edge => not felt.is_inside()
+    :inside => felt.is_inside()
+    :in_wind => felt.is_in_wind()
+    :sheltered => not felt.is_in_wind()
+    :by_freezing => touches(felt, :freezing)
+    :by_chilled => touches(felt, :chilled)
+    :by_too_warm => touches(felt, :too_warm)
+  }
+}
+
+fn touches(felt: Senses, feeling: Feeling) -> Bool {
+  felt.touch.any(neighbor => neighbor is some(other) and feeling.fits(other))
+}
+
+pub fn Rule.matches(self, felt: Senses) -> Bool { @feeling.fits(felt.warmth) and @place.fits(felt) }
+
+// Returns the position of the rule that a bird acts on.
+pub fn first_match(rules: [Rule], felt: Senses) -> Size? {
+  claim (result is none) == every rule in rules { not rule.matches(felt) }
+  claim if result is some(first) {
+    first < rules.size
+      and rules[first].matches(felt)
+      and every earlier in 0..first { not rules[earlier].matches(felt) }
+  }
+
+  rules.find_where(rule => rule.matches(felt))
+}
+
+// A bird that no rule matches stands still.
+pub fn action_for(rules: [Rule], felt: Senses) -> Action {
+  first = first_match(rules, felt) else return :stand_still
+  rules[first].action
+}
