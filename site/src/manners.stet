@@ -21,13 +21,15 @@ pub table Place | label: Str {
   by_too_warm   | "by a too-warm bird"
 }
 
-pub table Action | label: Str {
-  stand_still    | "stand still"
-  walk_downwind  | "walk downwind"
-  walk_upwind    | "walk upwind"
-  circle         | "circle the huddle"
-  push_in        | "push toward warmth"
-  make_room      | "make room"
+// An action that `squeezes` trades places with a neighbor who is making room. Failing that, one
+// that `walks` goes along the huddle's edge.
+pub table Action | label: Str           | squeezes: Bool | walks: Bool {
+  stand_still    | "stand still"        | false          | false
+  walk_downwind  | "walk downwind"      | true           | true
+  walk_upwind    | "walk upwind"        | true           | true
+  circle         | "circle the huddle"  | false          | true
+  push_in        | "push toward warmth" | true           | false
+  make_room      | "make room"          | false          | false
 }
 
 pub data Rule { feeling: Feeling, place: Place, action: Action }
