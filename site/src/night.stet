@@ -1,0 +1,56 @@
+// A whole blizzard, from dusk to dawn, and its score.
+import ./colony { Colony, Entry, Frame }
+import ./ice { Bird, colony_size }
+import ./manners { Rule }
+import ./storms { Storm, turns_in_a_night }
+import ./warmth
+
+pub type Night {
+  pub readonly storm: Storm,
+  pub readonly rules: List<Rule>,
+  pub readonly frames: List<Frame>,
+  totals: List<Int>,
+  pub readonly coldest: Bird,
+}
+  claim @frames.size == turns_in_a_night and @totals.size == colony_size
+  claim every frame in @frames { colony.follows(frame, @rules) }
+  claim every bird: Bird { @totals[bird] == total_comfort(@frames, bird) }
+  claim every bird: Bird { @totals[@coldest] <= @totals[bird] }
+
+fn total_comfort(frames: [Frame], bird: Bird) -> Int {
+  frames.sum(frame => warmth.comfort(frame.entries[bird].warmth))
+}
+
+pub fn Night.new(storm: Storm, rules: [Rule]) -> Night {
+  claim result.storm == storm and result.rules == rules
+
+  var birds = Colony(storm.wind(0)), frames = List<Frame>()
+  for turn in 0..turns_in_a_night { frames.push(birds.take_turn(rules, storm.wind(turn), turn)) }
+
+  totals = List.filled_by(colony_size, bird => total_comfort(frames, bird))
+  var coldest: Bird = 0
+  for bird in 0..colony_size {
+    if totals[bird] < totals[coldest] { coldest = bird }
+  }
+
+  Night { storm, rules, frames, totals, coldest }
+}
+
+// A bird's comfort, averaged over the night and rounded down.
+pub fn Night.comfort(self, bird: Bird) -> Int {
+  claim result == total_comfort(@frames, bird) / turns_in_a_night
+
+  @totals[bird] / turns_in_a_night
+}
+
+pub fn Night.score(self) -> Int {
+  // The score is a real bird's comfort, and none of the three hundred had less.
+  claim any bird in 0..300 { result == @comfort(bird) }
+  claim every bird in 0..300 { result <= @comfort(bird) }
+
+  @comfort(@coldest)
+}
+
+pub fn Night.average_comfort(self) -> Int { @totals.sum() / (turns_in_a_night * colony_size) }
+
+pub fn Night.life(self, bird: Bird) -> List<Entry> { @frames.map(frame => frame.entries[bird]) }

@@ -1,0 +1,36 @@
+const walk = Rule { feeling: :chilled, place: :anywhere, action: :walk_downwind }
+const share = Rule { feeling: :too_warm, place: :anywhere, action: :make_room }
+
+test "with no manners, most birds are cozy but the score is dreadful" {
+  night = Night(:first_snow, [])
+  expect night.average_comfort() > 75 and night.score() < 5
+  expect night.life(night.coldest).all(entry => not entry.felt.is_inside())
+}
+
+test "with good manners, every bird gets a turn inside" {
+  night = Night(:first_snow, [walk, share])
+  expect night.score() > 40
+  for bird in 0..300 { expect night.life(bird).any(entry => entry.felt.is_inside()) }
+}
+
+test "the score is the least of three hundred comforts, worked out from the record" {
+  night = Night(each(Storm.turncoat, Storm.white_howl), [share, walk])
+  var sums = List.filled(300, 0)
+  for frame in night.frames {
+    for bird, entry in frame.entries { sums[bird] += (entry.warmth / 40 - 50).clamp(0, 100) }
+  }
+
+  expect night.score() == sums.sorted()[0] / 180
+  expect night.average_comfort() == sums.sum() / 54_000
+}
+
+test "each turn has the storm's wind, and starts where the last one ended" {
+  night = Night(:carousel, [walk])
+  for turn in 1..180 {
+    expect night.frames[turn].gale == Storm.carousel.wind(turn)
+    for bird, entry in night.frames[turn].entries {
+      earlier = night.frames[turn - 1].entries[bird]
+      expect entry.from == earlier.spot and entry.felt.warmth == earlier.warmth
+    }
+  }
+}
