@@ -13,3 +13,5 @@
   --radius: 10px;
   --font-heading: "Iowan Old Style", "Palatino Linotype", Palatino, Georgia, serif;
 }
+
+h2 { margin: 0 0 0.5rem; font-size: 1.2rem; }

@@ -34,6 +34,12 @@ pub table Action | label: Str           | squeezes: Bool | walks: Bool {
 
 pub data Rule { feeling: Feeling, place: Place, action: Action }
 
+// What a new player starts with. It's a fair try, and leaves plenty to find.
+pub const starter: List<Rule> = [
+  Rule { feeling: :chilled, place: :anywhere, action: :walk_downwind },
+  Rule { feeling: :too_warm, place: :anywhere, action: :make_room },
+]
+
 pub fn Feeling.fits(self, warmth: Warmth) -> Bool {
   match self {
     :anything => true

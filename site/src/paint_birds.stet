@@ -1,7 +1,7 @@
 // The heat map, and the penguins that stand on it.
 import browser
 import math { tau }
-import ./colors
+import ./heat
 import ./point { Point }
 import ./scene { Figure, Scene }
 
@@ -24,7 +24,7 @@ pub fn colony(pen: CanvasRenderingContext2D, view: Scene) {
 fn glow(pen: CanvasRenderingContext2D, view: Scene, radius: F64, opacity: F64) {
   pen.global_alpha = opacity
   for figure in view.figures {
-    oval(pen, colors.heat(figure.warmth), figure.at.x, figure.at.y, radius, radius)
+    oval(pen, "{heat.color(figure.warmth)}", figure.at.x, figure.at.y, radius, radius)
   }
 
   pen.global_alpha = 1
@@ -53,7 +53,7 @@ fn penguin(pen: CanvasRenderingContext2D, figure: Figure, facing: Point) {
   }
 
   oval(pen, feathers, 0.0, 0.06, 0.4, 0.46)
-  oval(pen, colors.heat(figure.warmth), facing.x * 0.04, 0.13, 0.31, 0.36)
+  oval(pen, "{heat.color(figure.warmth)}", facing.x * 0.04, 0.13, 0.31, 0.36)
   head(pen, facing)
   pen.restore()
 }

@@ -2,6 +2,7 @@
 import browser
 import ./point { Point }
 import ./scene { Scene, height, width }
+import ./wind { Wind }
 
 // A number from 0 to 1 that looks random, but is the same in every frame.
 fn scatter(a: Int, b: Int) -> F64 {
@@ -36,14 +37,15 @@ pub fn ridges(pen: CanvasRenderingContext2D, view: Scene) {
 }
 
 // `drift` is how far the air has moved so far, in pixels.
-pub fn snow(pen: CanvasRenderingContext2D, view: Scene, drift: Point) {
-  direction = Point.along(view.gale.heading)
+pub fn snow(pen: CanvasRenderingContext2D, gale: Wind, drift: Point) {
+  pen.clear_rect(0, 0, width, height)
+  direction = Point.along(gale.heading)
   pen.line_cap = :round
   for layer in 1..=3 {
     nearness = F64(layer) / 3.0
-    length = F64(view.gale.speed) * nearness * 0.4
+    length = F64(gale.speed) * nearness * 0.4
     pen.begin_path()
-    for flake in 0..view.gale.speed * 3 / layer {
+    for flake in 0..gale.speed * 3 / layer {
       x = wrap(scatter(flake, layer) + drift.x * nearness / width) * width
       y = wrap(scatter(flake, layer + 3) + drift.y * nearness / height) * height
       pen.move_to(x, y)

@@ -6,3 +6,25 @@
 }
 
 canvas { display: block; width: 100%; height: auto; aspect-ratio: 3 / 2; object-fit: cover; }
+.snow { position: absolute; inset: 0; height: 100%; pointer-events: none; }
+
+.weather, .legend { position: absolute; margin: 0; pointer-events: none; color: #c4d3ea; }
+.weather { top: 0.8rem; left: 1.1rem; }
+.weather p { margin: 0; }
+.clock { font: 2rem/1.2 var(--font-heading); font-variant-numeric: lining-nums tabular-nums; color: white; }
+.gale { display: flex; align-items: center; gap: 0.35rem; font-size: 0.8rem; }
+
+.legend { top: 1rem; right: 1.1rem; padding: 0; list-style: none; font-size: 0.8rem; }
+.legend li { display: flex; align-items: center; gap: 0.35rem; margin: 0; }
+.legend svg { width: 0.7rem; }
+.legend b { min-width: 3ch; text-align: right; color: white; font-variant-numeric: tabular-nums; }
+
+/* On a phone the readings get rows of their own, so that they don't cover any birds. */
+@media (max-width: 640px) {
+  .stage { padding: 2.6rem 0 2rem; }
+  canvas { aspect-ratio: 1; }
+  .weather { inset: 0.6rem 0.9rem auto; display: flex; justify-content: space-between; }
+  .clock { font-size: 1.5rem; }
+  .legend { inset: auto 0.7rem 0.6rem; display: flex; justify-content: space-between; font-size: 0.7rem; }
+  .legend li { gap: 0.2rem; }
+}

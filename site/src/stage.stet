@@ -1,44 +1,87 @@
-// The canvas that shows the colony.
+// The canvas that shows the colony, and the readings around its edges.
 import browser
-import ./colony { Colony }
+import ./blizzard
+import ./heat
 import ./paint_birds
 import ./paint_weather
 import ./point { Point }
 import ./scene { Scene }
-import ./storms { Storm }
+import ./storms
+import ./timeline { WindArrow }
+import ./warmth { Band }
 
-fn animate(canvas: HTMLCanvasElement) {
-  pen = canvas.get_context("2d") else return
-  gale = Storm.first_snow.wind(0)
-  var birds = Colony(gale)
-  view = Scene(birds.take_turn([], gale, 0), 0.0)
-  var drift = Point { x: 0.0, y: 0.0 }, last_frame = await Window.next_frame()
-  loop {
-    pen.clear_rect(0, 0, scene.width, scene.height)
-    paint_weather.ridges(pen, view)
-    paint_birds.colony(pen, view)
-    paint_weather.snow(pen, view, drift)
-
-    now = await Window.next_frame()
-    drift = blown(drift, view, min(now - last_frame, 50.0))
-    last_frame = now
-  }
-}
-
-fn blown(drift: Point, view: Scene, milliseconds: F64) -> Point {
-  direction = Point.along(view.gale.heading)
-  pixels = F64(view.gale.speed) * milliseconds / 100.0
-  Point { x: drift.x + direction.x * pixels, y: drift.y + direction.y * pixels }
-}
+live current = Scene(blizzard.frame, blizzard.part_of_turn)
 
 pub view Stage() {
+  task paint {
+    restart on blizzard.frame, blizzard.part_of_turn
+
+    await next_draw()
+    canvas = document.element("canvas#colony")
+    pen = canvas.get_context("2d") else return
+    pen.clear_rect(0, 0, scene.width, scene.height)
+    paint_weather.ridges(pen, @current)
+    paint_birds.colony(pen, @current)
+  }
+
   <div class="stage">
     <canvas
+      id="colony"
       width={scene.width}
       height={scene.height}
       role="img"
       aria-label="Heat map of the colony"
-      on.mount={await animate(element)}
     ></canvas>
+    <canvas
+      class="snow"
+      width={scene.width}
+      height={scene.height}
+      aria-hidden="true"
+      on.mount={await blow_snow(element)}
+    ></canvas>
+    <Weather/>
+    <Legend/>
   </div>
+}
+
+view Weather() {
+  live gale = blizzard.frame.gale
+
+  <div class="weather">
+    <p class="clock">{storms.clock(blizzard.turns_over)}</p>
+    <p class="gale">
+      <WindArrow gale={@gale}/>
+      {@gale.describe()}
+    </p>
+  </div>
+}
+
+view Legend() {
+  <ul class="legend" aria-label="How the birds feel">
+    for band in Band.all.reversed() {
+      count = blizzard.frame.entries.count(entry => Band.of(blizzard.warmth_now(entry)) == band)
+      <li>
+        <svg viewBox="0 0 2 2" aria-hidden="true">
+          <circle cx="1" cy="1" r="1" fill="{heat.color(F64(band.typical))}"/>
+        </svg>
+        <b>"{count}"</b>
+        " {band.label}"
+      </li>
+    }
+  </ul>
+}
+
+// The snow has a canvas of its own, so that the birds are painted only when they change.
+fn blow_snow(canvas: HTMLCanvasElement) {
+  pen = canvas.get_context("2d") else return
+  var drift = Point { x: 0.0, y: 0.0 }, last_frame = await Window.next_frame()
+  while not Window.matches_media("(prefers-reduced-motion: reduce)") {
+    now = await Window.next_frame()
+    gale = blizzard.frame.gale
+    direction = Point.along(gale.heading)
+    pixels = F64(gale.speed) * min(now - last_frame, 50.0) / 100.0
+    drift = Point { x: drift.x + direction.x * pixels, y: drift.y + direction.y * pixels }
+    last_frame = now
+    paint_weather.snow(pen, gale, drift)
+  }
 }

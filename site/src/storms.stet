@@ -5,7 +5,7 @@ import ./wind { Heading, Speed, Wind }
 pub const turns_in_a_night = 180
 pub const minutes_in_a_turn = 4
 
-const turns_in_an_hour = 15
+pub const turns_in_an_hour = 15
 
 pub type Turn = Int where 0 <= it < turns_in_a_night
 

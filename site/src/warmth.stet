@@ -11,6 +11,19 @@ pub const freezing_below = 3000
 pub const chilled_below = 6000
 pub const too_warm_from = 8000
 
+pub table Band | label: Str | typical: Int {
+  freezing     | "freezing" | 1500
+  chilled      | "chilled"  | 4500
+  cozy         | "cozy"     | 7000
+  too_warm     | "too warm" | 9000
+}
+
+pub fn Band.of(warmth: Warmth) -> Band {
+  if warmth < freezing_below { return :freezing }
+  if warmth < chilled_below { return :chilled }
+  if warmth < too_warm_from { :cozy } else { :too_warm }
+}
+
 // Heat beyond cozy is wasted, but does no harm. So the worst-off bird is always the coldest one.
 pub fn comfort(warmth: Warmth) -> Comfort {
   claim (result == 100) == (warmth >= chilled_below)

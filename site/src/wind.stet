@@ -30,5 +30,7 @@ pub table source(heading: Heading) -> Str {
   10 or 11 => "southwest"
 }
 
+pub fn Wind.describe(self) -> Text { "{@speed} km/h from the {source(@heading)}" }
+
 expect exposure(3, 0) == 100 and exposure(4, 0) == 50 and exposure(0, 0) == 0
 expect exposure(4, 3) == 87 and exposure(5, 3) == 87 and source(3) == "north"

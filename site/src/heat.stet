@@ -1,4 +1,6 @@
 // The heat map's colors. Anything blue is chilled, and anything yellow or red is comfortable.
+import colors { Color }
+
 data Stop { warmth: F64, red: F64, green: F64, blue: F64 }
 
 const stops = [
@@ -11,20 +13,20 @@ const stops = [
   Stop { warmth: 10_000.0, red: 240.0, green: 78.0, blue: 66.0 },
 ]
 
-pub fn heat(warmth: F64) -> Text {
+pub fn color(warmth: F64) -> Color {
   above = stops.find_where(stop => stop.warmth > warmth) else (stops.size - 1)
   (low, high) = (stops[above - 1], stops[above])
   part = (warmth - low.warmth) / (high.warmth - low.warmth)
   red = blend(low.red, high.red, part)
   green = blend(low.green, high.green, part)
   blue = blend(low.blue, high.blue, part)
-  "rgb({red} {green} {blue})"
+  colors.rgb(red, green, blue)
 }
 
-fn blend(from: F64, to: F64, part: F64) -> Int {
-  (from + (to - from) * part).round().to_int_clamped(0, 255)
+fn blend(from: F64, to: F64, part: F64) -> u8 {
+  u8((from + (to - from) * part).round().to_int_clamped(0, 255))
 }
 
-expect heat(0.0) == "rgb(92 72 232)"
-expect heat(7500.0) == "rgb(255 190 96)"
-expect heat(10_000.0) == "rgb(240 78 66)"
+expect color(0.0) == colors.rgb(92, 72, 232)
+expect color(7500.0) == colors.rgb(255, 190, 96)
+expect color(10_000.0) == colors.rgb(240, 78, 66)

@@ -1,0 +1,23 @@
+main {
+  display: grid;
+  grid-template-columns: minmax(0, 1fr) 27rem;
+  align-items: start;
+  gap: 1rem 1.6rem;
+  max-width: 88rem;
+  margin: 0 auto;
+  padding: 1.1rem 1.5rem 2rem;
+}
+
+header { grid-column: 1 / -1; display: flex; flex-wrap: wrap; align-items: center; gap: 0.4rem; }
+hgroup { flex: 1 1 22rem; }
+h1 { margin: 0; font-size: 1.9rem; }
+hgroup p { margin: 0; }
+
+.theater, .desk { display: grid; grid-template-columns: minmax(0, 1fr); gap: 0.7rem; }
+.desk { grid-area: 2 / 2 / span 2; gap: 1rem; }
+.run { height: 2.9rem; font-size: 1rem; font-weight: 600; }
+
+@media (max-width: 1000px) {
+  main { grid-template-columns: minmax(0, 1fr); padding: 0.9rem 0.75rem 2rem; }
+  .desk { grid-area: auto; }
+}

@@ -1,0 +1,18 @@
+import test_tabs { BrowserTab, css, open_blank_tab }
+
+// A low frame rate keeps the waits cheap.
+pub fn open_page(address: Str = "/") -> BrowserTab {
+  tab = open_blank_tab()
+  tab.set_frame_rate(4)
+  tab.visit(address)
+  tab
+}
+
+pub fn text(tab: BrowserTab, selector: Str) -> Text { tab.texts(css(selector)).join(" | ") }
+
+pub fn run_to_dawn(tab: BrowserTab) {
+  tab.click("Run the blizzard")
+  tab.click("Skip to dawn")
+}
+
+pub fn choose_storm(tab: BrowserTab, title: Str) { tab.click(css("[role=tab] span", text: title)) }
