@@ -15,7 +15,6 @@ hgroup p { margin: 0; }
 
 .theater, .desk { display: grid; grid-template-columns: minmax(0, 1fr); gap: 0.7rem; }
 .desk { grid-area: 2 / 2 / span 2; gap: 1rem; }
-.run { height: 2.9rem; font-size: 1rem; font-weight: 600; }
 
 @media (max-width: 1000px) {
   main { grid-template-columns: minmax(0, 1fr); padding: 0.9rem 0.75rem 2rem; }

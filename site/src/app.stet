@@ -1,7 +1,5 @@
-import icons { Icon }
 import widgets/tooltips
-import ./blizzard
-import ./manners
+import ./editor { Editor }
 import ./stage { Stage }
 import ./storm_picker { StormPicker }
 import ./timeline { Timeline }
@@ -14,16 +12,13 @@ view Page() {
         <p>"Three hundred penguins, one set of rules. You're scored on whoever ends up coldest."</p>
       </hgroup>
     </header>
-    <div class="theater">
+    <div id="theater" class="theater">
       <Stage/>
       <Timeline/>
     </div>
     <div class="desk">
       <StormPicker/>
-      <button class="primary run" on.click={blizzard.run(manners.starter)}>
-        <Icon name={icons.snowflake}/>
-        "Run the blizzard"
-      </button>
+      <Editor/>
     </div>
     <tooltips.Tooltips/>
   </main>

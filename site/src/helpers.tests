@@ -16,3 +16,10 @@ pub fn run_to_dawn(tab: BrowserTab) {
 }
 
 pub fn choose_storm(tab: BrowserTab, title: Str) { tab.click(css("[role=tab] span", text: title)) }
+
+// Reads each manner back from its three fields.
+pub fn written(tab: BrowserTab) -> List<Text> {
+  List.filled_by(tab.count(css(".rule")), at => {
+    ["feeling", "place", "action"].map(part => tab.value("Manner {at + 1}: {part}")).join(" ")
+  })
+}

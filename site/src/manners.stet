@@ -86,3 +86,19 @@ pub fn action_for(rules: [Rule], felt: Senses) -> Action {
   first = first_match(rules, felt) else return :stand_still
   rules[first].action
 }
+
+// Whether `later` can never be used while this rule is above it. It may miss a case, but the
+// editor's warning is never a false alarm.
+pub fn Rule.hides(self, later: Rule) -> Bool {
+  claim if result {
+    every felt: Senses { @matches(felt) or not later.matches(felt) }
+  }
+
+  has_feeling = @feeling == later.feeling
+    or (@feeling, later.feeling) is (:anything, _) | (:chilled, :freezing) | (:cozy, :too_warm)
+  has_place =
+    @place == later.place or (@place, later.place) is (:anywhere, _) | (:by_chilled, :by_freezing)
+  has_feeling and has_place
+}
+
+pub fn Rule.sentence(self) -> Text { "When {@feeling.label}, {@place.label}: {@action.label}" }

@@ -54,3 +54,15 @@ pub fn Night.score(self) -> Int {
 pub fn Night.average_comfort(self) -> Int { @totals.sum() / (turns_in_a_night * colony_size) }
 
 pub fn Night.life(self, bird: Bird) -> List<Entry> { @frames.map(frame => frame.entries[bird]) }
+
+// How many times each rule was acted on, by all the birds together.
+pub fn Night.uses(self) -> List<Int> {
+  var counts = List.filled(@rules.size, 0)
+  for frame in @frames {
+    for entry in frame.entries {
+      if manners.first_match(@rules, entry.felt) is some(first) { counts[first] += 1 }
+    }
+  }
+
+  counts
+}

@@ -34,3 +34,9 @@ test "each turn has the storm's wind, and starts where the last one ended" {
     }
   }
 }
+
+test "a rule's uses leave out the turns that an earlier rule took" {
+  night = Night(:turncoat, [Rule { ..walk, feeling: :freezing }, walk, walk])
+  felt = night.frames.flat_map(frame => frame.entries.map(entry => entry.felt.warmth))
+  expect night.uses() == [felt.count(own => own < 3000), felt.count(own => 3000 <= own < 6000), 0]
+}

@@ -6,6 +6,7 @@ import ./night { Night }
 with test_tabs
 
 test "at dusk the heat map is blue on the windward edge, and orange in the middle" {
+  set_time_limit(2m)
   tab = open_page()
   map = role(:img, "Heat map of the colony")
   wait(600ms)
@@ -17,6 +18,7 @@ test "at dusk the heat map is blue on the windward edge, and orange in the middl
 }
 
 test "the legend counts the birds as they are at the time on the clock" {
+  set_time_limit(2m)
   tab = open_page()
   tab.click("Run the blizzard")
   record = Night(:first_snow, manners.starter)

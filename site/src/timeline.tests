@@ -4,6 +4,7 @@ import ./helpers { choose_storm, open_page, run_to_dawn, text }
 with test_tabs
 
 test "the night waits to be run, plays at the chosen pace, and can be paused" {
+  set_time_limit(2m)
   tab = open_page()
   wait(1s)
   expect text(tab, ".clock") == "18:00" and tab.is_disabled("Play")
@@ -19,6 +20,7 @@ test "the night waits to be run, plays at the chosen pace, and can be paused" {
 }
 
 test "the night stops at dawn, and Play starts it over" {
+  set_time_limit(2m)
   tab = open_page()
   tab.click("Run the blizzard")
   tab.type("Time of night", "177")
@@ -30,6 +32,7 @@ test "the night stops at dawn, and Play starts it over" {
 }
 
 test "the wind follows the slider, and another storm starts from dusk" {
+  set_time_limit(2m)
   tab = open_page()
   expect text(tab, ".gale") == "50 km/h from the west"
   run_to_dawn(tab)

@@ -1,0 +1,23 @@
+section { display: grid; grid-template-columns: minmax(0, 1fr); gap: 0.45rem; outline: none; }
+h2, p { margin: 0; }
+.lead, .bare, .word, .usage { color: var(--muted-foreground); }
+.bare { padding: 1rem; border-radius: var(--radius); background: var(--card); text-align: center; }
+
+.rule {
+  flex: 1;
+  display: grid;
+  grid-template-columns: auto minmax(0, 9fr) minmax(0, 10fr);
+  align-items: center;
+  gap: 0.25rem 0.35rem;
+  min-width: 0;
+}
+
+.rule select { height: 1.9rem; min-height: 0; padding-block: 0; padding-left: 0.5rem; font-size: 0.82rem; }
+.word { font-size: 0.82rem; text-align: right; white-space: nowrap; }
+.outcome { grid-column: 2 / -1; display: flex; align-items: center; gap: 0.2rem; }
+.outcome select { width: auto; color: var(--primary); font-weight: 600; }
+.usage { flex: 1; font-size: 0.75rem; line-height: 1.1; text-align: right; }
+
+.add { border: 1px dashed var(--border); }
+.run { height: 2.9rem; margin-top: 0.3rem; font-size: 1rem; font-weight: 600; }
+.stale { color: var(--primary); font-size: 0.82rem; text-align: center; }

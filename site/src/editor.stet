@@ -1,0 +1,122 @@
+// Where the player writes the manners.
+import icons { Icon }
+import extra/sortable { Sortable }
+import ./blizzard
+import ./draft
+import ./ice { colony_size }
+import ./manners { Action, Feeling, Place, Rule }
+import ./rulebook { Line, most_rules }
+import ./storms { turns_in_a_night }
+
+// These only mean something while the list is the one that was run.
+live uses: List<Int> = if @is_on_show { @uses_on_show } else { [] }
+live uses_on_show: List<Int> = blizzard.shown?.uses() else []
+live is_on_show = blizzard.shown?.rules == draft.rules
+
+pub view Editor() {
+  <section tabindex="-1">
+    <h2>"Write the manners"</h2>
+    <p class="lead">"Each bird follows the first one that fits. If none does, it stands still."</p>
+    if draft.rules.is_empty() {
+      <p class="bare">
+        "No manners at all. Run it, and see what happens to the birds on the edge."
+      </p>
+    } else {
+      <Sortable
+        class="rules"
+        label="Manners"
+        items={draft.book.lines}
+        id={line => line.id}
+        name={line => line.rule.sentence()}
+        by_handle_only
+        on.move={draft.move(value.id, value.to.index)}
+      >
+        view row(line) {
+          <RuleRow line={line} position={draft.book.position(line.id) else 0}/>
+        }
+      </Sortable>
+    }
+    <button class="ghost add" disabled={draft.book.is_full()} on.click={draft.add()}>
+      if draft.book.is_full() {
+        "A penguin can only remember {most_rules}"
+      } else {
+        <Icon name={icons.plus}/>
+        "Add a manner"
+      }
+    </button>
+    <button class="primary run" on.click={run()}>
+      <Icon name={icons.snowflake}/>"Run the blizzard"
+    </button>
+    <p class="stale" role="status">
+      if blizzard.shown is not none and not @is_on_show {
+        "The night on show used your earlier manners."
+      }
+    </p>
+  </section>
+}
+
+fn run() {
+  blizzard.run(draft.rules)
+  Window.scroll_into_view("theater")
+}
+
+view RuleRow(line: Line, position: Size) {
+  live number = position + 1
+
+  <div class="rule">
+    <span class="word">"{@number}. When"</span>
+    <select
+      aria-label="Manner {@number}: feeling"
+      value={line.rule.feeling}
+      on.change={draft.rewrite(line.id, Rule { ..line.rule, feeling: value })}
+    >
+      for feeling in Feeling.all { <option value={feeling.name}>{feeling.label}</option> }
+    </select>
+    <select
+      aria-label="Manner {@number}: place"
+      value={line.rule.place}
+      on.change={draft.rewrite(line.id, Rule { ..line.rule, place: value })}
+    >
+      for place in Place.all { <option value={place.name}>{place.label}</option> }
+    </select>
+    <span class="word">"then"</span>
+    <div class="outcome">
+      <select
+        aria-label="Manner {@number}: action"
+        value={line.rule.action}
+        on.change={draft.rewrite(line.id, Rule { ..line.rule, action: value })}
+      >
+        for choice in Action.all { <option value={choice.name}>{choice.label}</option> }
+      </select>
+      <Usage rule={line.rule} position={position}/>
+      <button
+        class="ghost icon small"
+        aria-label="Remove manner {@number}"
+        on.click={draft.remove(line.id)}
+      >
+        <Icon name={icons.x}/>
+      </button>
+    </div>
+  </div>
+}
+
+view Usage(rule: Rule, position: Size) {
+  <small class="usage">
+    if draft.rules.find_where(other => other.hides(rule)) is some(first) and first < position {
+      <span class="warning">"{first + 1} always fits first"</span>
+    } else if @uses.get(position) is some(count) {
+      {share_of_turns(count)}
+    }
+  </small>
+}
+
+fn share_of_turns(count: Int) -> Text {
+  percent = count * 100 / (colony_size * turns_in_a_night)
+  if count == 0 {
+    "never used"
+  } else if percent == 0 {
+    "rarely used"
+  } else {
+    "{percent}% of turns"
+  }
+}

@@ -1,0 +1,39 @@
+// The list of manners as the player edits it.
+import ./manners { Rule }
+
+pub const most_rules = 5
+
+// A line keeps its id as it's edited and moved, so that it keeps the focus too.
+pub data Line { key id: Int, rule: Rule }
+
+pub type Rulebook { pub readonly lines: List<Line>, next_id: Int }
+  claim @lines.size <= most_rules
+
+pub fn Rulebook.new(rules: [Rule]) -> Rulebook {
+  var book = Rulebook { lines: [], next_id: 0 }
+  for rule in rules { book.add(rule) }
+
+  book
+}
+
+pub fn Rulebook.rules(self) -> List<Rule> { @lines.map(line => line.rule) }
+pub fn Rulebook.is_full(self) -> Bool { @lines.size == most_rules }
+pub fn Rulebook.position(self, id: Int) -> Size? { @lines.find_where(line => line.id == id) }
+
+pub fn Rulebook.add(edit self, rule: Rule) {
+  if @is_full() { return }
+  @lines.push(Line { id: @next_id, rule })
+  @next_id += 1
+}
+
+pub fn Rulebook.rewrite(edit self, id: Int, rule: Rule) {
+  if @position(id) is some(at) { @lines[at].rule = rule }
+}
+
+pub fn Rulebook.remove(edit self, id: Int) { @lines.retain(line => line.id != id) }
+
+pub fn Rulebook.move(edit self, id: Int, to: Size) {
+  from = @position(id) else return
+  line = @lines.remove(from)
+  @lines.insert(to, line)
+}
