@@ -7,6 +7,10 @@
   --background: #080f1f;
   --card: #111c33;
   --popover: #16233f;
+  --secondary: #1d2c4a;
+  --muted: #1d2c4a;
+  --accent: #24375c;
+  --muted-foreground: #9db0cf;
   --border: #24344f;
   --primary: #ffc773;
   --primary-foreground: #231400;

@@ -14,6 +14,7 @@ h1 { margin: 0; font-size: 1.9rem; }
 hgroup p { margin: 0; }
 
 .theater, .desk { display: grid; grid-template-columns: minmax(0, 1fr); gap: 0.7rem; }
+.window { overflow: hidden; border-radius: 14px; }
 .desk { grid-area: 2 / 2 / span 2; gap: 1rem; }
 
 @media (max-width: 1000px) {

@@ -1,4 +1,5 @@
 import widgets/tooltips
+import ./caption { Caption }
 import ./editor { Editor }
 import ./stage { Stage }
 import ./storm_picker { StormPicker }
@@ -13,7 +14,10 @@ view Page() {
       </hgroup>
     </header>
     <div id="theater" class="theater">
-      <Stage/>
+      <div class="window">
+        <Stage/>
+        <Caption/>
+      </div>
       <Timeline/>
     </div>
     <div class="desk">

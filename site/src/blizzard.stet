@@ -1,5 +1,6 @@
 // The blizzard that's on show. A night is worked out all at once, and then played like a film.
 import ./colony { Colony, Entry, Frame }
+import ./ice { Bird }
 import ./manners { Rule }
 import ./night { Night }
 import ./storms { Storm, Turn, turns_in_a_night }
@@ -13,6 +14,7 @@ pub table Pace | label: Str | turns_a_second: F64 {
 
 pub var storm = Storm.first_snow
 pub var shown: Night? = none
+pub var followed: Bird? = none
 pub var pace = Pace.steady
 pub var is_playing = false
 
@@ -39,12 +41,14 @@ pub fn choose(chosen: Storm) {
   if chosen == @storm { return }
   @storm = chosen
   @shown = none
+  @followed = none
   @time = 0.0
   @is_playing = false
 }
 
 pub fn run(rules: [Rule]) {
   @shown = Night(@storm, rules)
+  @followed = @shown?.coldest
   @time = 0.0
   @is_playing = true
 }
@@ -59,6 +63,10 @@ pub fn play_or_pause() {
   if @shown is none { return }
   if @is_dawn { @time = 0.0 }
   @is_playing = not @is_playing
+}
+
+pub fn follow(bird: Bird) {
+  if @shown is not none { @followed = bird }
 }
 
 pub fn set_pace(chosen: Pace) { @pace = chosen }

@@ -12,8 +12,13 @@ h2, p { margin: 0; }
   min-width: 0;
 }
 
-.rule select { height: 1.9rem; min-height: 0; padding-block: 0; padding-left: 0.5rem; font-size: 0.82rem; }
+.rule select { height: 1.9rem; min-height: 0; padding-block: 0; padding-left: 0.5rem; border-color: #45597d; font-size: 0.82rem; }
 .word { font-size: 0.82rem; text-align: right; white-space: nowrap; }
+.word:first-child { padding: 0.1rem 0.4rem; border-radius: 1rem; }
+
+/* This matches the name tag of the bird that is acting on it. */
+.in-use .word:first-child { background: white; color: #111827; }
+
 .outcome { grid-column: 2 / -1; display: flex; align-items: center; gap: 0.2rem; }
 .outcome select { width: auto; color: var(--primary); font-weight: 600; }
 .usage { flex: 1; font-size: 0.75rem; line-height: 1.1; text-align: right; }

@@ -13,6 +13,12 @@ live uses: List<Int> = if @is_on_show { @uses_on_show } else { [] }
 live uses_on_show: List<Int> = blizzard.shown?.uses() else []
 live is_on_show = blizzard.shown?.rules == draft.rules
 
+live followed_birds_rule: Size? = if @is_on_show and blizzard.followed is some(bird) {
+  manners.first_match(draft.rules, blizzard.frame.entries[bird].felt)
+} else {
+  none
+}
+
 pub view Editor() {
   <section tabindex="-1">
     <h2>"Write the manners"</h2>
@@ -63,7 +69,7 @@ fn run() {
 view RuleRow(line: Line, position: Size) {
   live number = position + 1
 
-  <div class="rule">
+  <div class="rule" class.in-use={@followed_birds_rule == position}>
     <span class="word">"{@number}. When"</span>
     <select
       aria-label="Manner {@number}: feeling"

@@ -2,6 +2,8 @@
 import browser
 import math { tau }
 import ./heat
+import ./ice { Bird }
+import ./names
 import ./point { Point }
 import ./scene { Figure, Scene }
 
@@ -19,6 +21,34 @@ pub fn colony(pen: CanvasRenderingContext2D, view: Scene) {
   for figure in view.figures.sorted_by(figure => figure.at.y) { penguin(pen, figure, facing) }
 
   pen.restore()
+}
+
+// Rings a bird, and hangs its name above it, or below it at the top of the picture.
+pub fn spotlight(pen: CanvasRenderingContext2D, view: Scene, bird: Bird) {
+  at = view.to_pixels(view.figures[bird].at)
+  radius = view.zoom * 0.8
+  pen.begin_path()
+  pen.arc(at.x, at.y, radius, 0, tau)
+  for (color, thickness) in [(feathers, 13), ("white", 6)] {
+    pen.stroke_style = color
+    pen.line_width = thickness
+    pen.stroke()
+  }
+
+  offset = radius + 32.0
+  name_tag(pen, names.first(bird), at.x, if at.y < 120.0 { at.y + offset } else { at.y - offset })
+}
+
+fn name_tag(pen: CanvasRenderingContext2D, name: Str, x: F64, y: F64) {
+  pen.font = "600 28px system-ui, sans-serif"
+  pen.text_align = :center
+  across = pen.measure_text(name).width + 30.0
+  pen.fill_style = "white"
+  pen.begin_path()
+  pen.round_rect(x - across / 2.0, y - 21.0, across, 42, 21)
+  pen.fill()
+  pen.fill_style = feathers
+  pen.fill_text(name, x, y + 10.0)
 }
 
 fn glow(pen: CanvasRenderingContext2D, view: Scene, radius: F64, opacity: F64) {

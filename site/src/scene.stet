@@ -1,5 +1,6 @@
 // Where each bird is drawn partway through a turn, and the camera that keeps them all in view.
 import ./colony { Entry, Frame }
+import ./ice { Bird }
 import ./point { Point }
 import ./wind { Wind }
 
@@ -63,4 +64,18 @@ pub fn Scene.to_pixels(self, place: Point) -> Point {
     x: width / 2.0 + (place.x - @center.x) * @zoom,
     y: height / 2.0 + (place.y - @center.y) * @zoom,
   }
+}
+
+// Finds the bird at a point in the canvas's box, which the picture is scaled to cover.
+pub fn Scene.bird_at(self, pointer: Point, box_width: F64, box_height: F64) -> Bird? {
+  scale = max(box_width / width, box_height / height) * @zoom
+  place = Point {
+    x: @center.x + (pointer.x - box_width / 2.0) / scale,
+    y: @center.y + (pointer.y - box_height / 2.0) / scale,
+  }
+
+  distances = @figures.map(figure => figure.at.distance(place))
+  least = try distances.min()
+  if least > 1.0 { return none }
+  Bird.of(try distances.find(least))
 }

@@ -1,3 +1,4 @@
+import ./colony { Colony }
 import ./hex { Spot }
 import ./manners { Rule }
 import ./night { Night }
@@ -28,4 +29,17 @@ test "however the huddle stretches, every bird stays in the square that a phone 
       expect 285.0 < pixel.x < 1365.0 and 10.0 < pixel.y < 1090.0
     }
   }
+}
+
+test "a tap finds its bird when a phone has cropped the picture" {
+  gale = Wind { heading: 0, speed: 50 }
+  var birds = Colony(gale)
+  view = Scene(birds.take_turn([], gale, 0), 0.0)
+  for bird, figure in view.figures {
+    pixel = view.to_pixels(figure.at)
+    tap = Point { x: (pixel.x - 275.0) / 2.0, y: pixel.y / 2.0 }
+    expect view.bird_at(tap, 550.0, 550.0) == bird
+  }
+
+  expect view.bird_at(Point { x: 5.0, y: 5.0 }, 550.0, 550.0) is none
 }

@@ -1,7 +1,5 @@
 .stage {
   position: relative;
-  overflow: hidden;
-  border-radius: 14px;
   background: radial-gradient(circle, #1d3557 20%, #0e1a33);
 }
 

@@ -14,7 +14,7 @@ live current = Scene(blizzard.frame, blizzard.part_of_turn)
 
 pub view Stage() {
   task paint {
-    restart on blizzard.frame, blizzard.part_of_turn
+    restart on blizzard.frame, blizzard.part_of_turn, blizzard.followed
 
     await next_draw()
     canvas = document.element("canvas#colony")
@@ -22,6 +22,7 @@ pub view Stage() {
     pen.clear_rect(0, 0, scene.width, scene.height)
     paint_weather.ridges(pen, @current)
     paint_birds.colony(pen, @current)
+    if blizzard.followed is some(bird) { paint_birds.spotlight(pen, @current, bird) }
   }
 
   <div class="stage">
@@ -31,6 +32,7 @@ pub view Stage() {
       height={scene.height}
       role="img"
       aria-label="Heat map of the colony"
+      on.click={pick_bird(event)}
     ></canvas>
     <canvas
       class="snow"
@@ -42,6 +44,11 @@ pub view Stage() {
     <Weather/>
     <Legend/>
   </div>
+}
+
+fn pick_bird(event: PointerEvent) {
+  pointer = Point { x: event.x, y: event.y }
+  if @current.bird_at(pointer, event.width, event.height) is some(bird) { blizzard.follow(bird) }
 }
 
 view Weather() {

@@ -1,0 +1,42 @@
+import test_tabs { css, role }
+import ./helpers { open_page, text }
+import ./hex { Spot }
+import ./night { Night }
+import ./scene { Scene }
+import ./wind { Wind }
+
+test "a caption names the manner that fits, and what came of it" {
+  spot = Spot { column: 0, row: 0 }
+  felt = Senses { warmth: 2000, wind: Wind { heading: 0, speed: 60 }, touch: [none; 6] }
+  entry = Entry { from: spot, felt, move: :walked([spot, spot]), spot, warmth: 7000 }
+  expect describe(entry, manners.starter.reversed())
+    == "is freezing, on the edge and in the wind. Manner 2 says to walk downwind, and it goes 2 steps."
+  expect describe(entry, []).ends_with("No manner fits, so it stands still.")
+  expect outcome(:make_room, :gave_way(1)) == ", and it lets Mabel by"
+  expect outcome(:push_in, :stayed) == ", but there's no way through"
+}
+
+test "the coldest bird is ringed and followed, until another is clicked" with test_tabs {
+  set_time_limit(2m)
+  (tab, map) = (open_page(), role(:img, "Heat map of the colony"))
+  record = Night(:first_snow, manners.starter)
+  tab.click(map)
+  tab.click("Run the blizzard")
+  tab.click("Pause")
+  expect text(tab, ".caption b") == names.full(record.coldest)
+
+  dusk = Scene(record.frames[0], 0.0)
+  at = dusk.to_pixels(dusk.figures[record.coldest].at)
+  scale = tab.bounding_box(map).width / scene.width
+  ring = tab.color_at(map, at.x * scale, (at.y + dusk.zoom * 0.8) * scale)
+  expect (ring.r, ring.g, ring.b) == (255, 255, 255)
+
+  // The first bird starts in the very middle.
+  tab.click(map)
+  expect text(tab, ".caption p")
+    == "Pip Snowfoot is too warm, inside and out of the wind. "
+      + "Manner 2 says to make room, but nobody asks."
+  expect tab.texts(css(".rule.in-use .word")) == ["2. When", "then"]
+  tab.click("Follow the coldest")
+  expect text(tab, ".caption b") == names.full(record.coldest)
+}
