@@ -14,8 +14,14 @@ h1 { margin: 0; font-size: 1.9rem; }
 hgroup p { margin: 0; }
 
 .theater, .desk { display: grid; grid-template-columns: minmax(0, 1fr); gap: 0.7rem; }
-.window { overflow: hidden; border-radius: 14px; }
 .desk { grid-area: 2 / 2 / span 2; gap: 1rem; }
+
+/* The caption has room for its longest sentence, so that the controls below it don't jump. */
+.window { --caption-height: 4rem; overflow: hidden; border-radius: 14px; }
+
+@media (max-width: 640px) {
+  .window { --caption-height: 8rem; }
+}
 
 @media (max-width: 1000px) {
   main { grid-template-columns: minmax(0, 1fr); padding: 0.9rem 0.75rem 2rem; }

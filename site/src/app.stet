@@ -1,9 +1,11 @@
 import widgets/tooltips
+import ./blizzard
 import ./caption { Caption }
 import ./editor { Editor }
 import ./stage { Stage }
 import ./storm_picker { StormPicker }
 import ./timeline { Timeline }
+import ./verdict { Verdict }
 
 view Page() {
   <main class="dark">
@@ -16,7 +18,10 @@ view Page() {
     <div id="theater" class="theater">
       <div class="window">
         <Stage/>
-        <Caption/>
+        if not blizzard.is_dawn { <Caption/> }
+        <div role="status">
+          if blizzard.is_dawn and blizzard.shown is some(shown) { <Verdict record={shown}/> }
+        </div>
       </div>
       <Timeline/>
     </div>

@@ -2,7 +2,7 @@
   display: flex;
   align-items: center;
   gap: 0.2rem 1rem;
-  min-height: 3.7rem;
+  min-height: var(--caption-height);
   padding: 0.4rem 1.1rem;
   background: var(--card);
   color: #c4d3ea;
@@ -12,9 +12,8 @@ p { flex: 1; margin: 0; }
 b { color: white; }
 small { width: 9.5rem; color: var(--muted-foreground); text-align: right; }
 
-/* The height allows for the longest sentence, so that the controls below don't jump. */
 @media (max-width: 640px) {
-  .caption { flex-direction: column; align-items: start; min-height: 8rem; padding-block: 0.6rem; }
+  .caption { flex-direction: column; align-items: start; padding-block: 0.6rem; }
   p { font-size: 0.82rem; }
   small { width: auto; }
 }

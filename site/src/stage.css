@@ -3,7 +3,18 @@
   background: radial-gradient(circle, #1d3557 20%, #0e1a33);
 }
 
-canvas { display: block; width: 100%; height: auto; aspect-ratio: 3 / 2; object-fit: cover; }
+.stage::before {
+  content: "";
+  position: absolute;
+  inset: 0;
+  background: linear-gradient(290deg, #b0656a, #54406f 40%, transparent 90%);
+  opacity: 0;
+  transition: opacity 1.2s;
+}
+
+.dawn::before { opacity: 0.8; }
+
+canvas { position: relative; display: block; width: 100%; height: auto; aspect-ratio: 3 / 2; object-fit: cover; }
 .snow { position: absolute; inset: 0; height: 100%; pointer-events: none; }
 
 .weather, .legend { position: absolute; margin: 0; pointer-events: none; color: #c4d3ea; }

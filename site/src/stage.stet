@@ -25,7 +25,7 @@ pub view Stage() {
     if blizzard.followed is some(bird) { paint_birds.spotlight(pen, @current, bird) }
   }
 
-  <div class="stage">
+  <div class="stage" class.dawn={blizzard.is_dawn}>
     <canvas
       id="colony"
       width={scene.width}

@@ -1,0 +1,34 @@
+import ./manners { Action, Feeling, Place, Rule }
+import ./night { Night }
+
+expect [0, 39, 40, 64, 65, 78, 100].map(score => stars(:first_snow, score)) == [0, 0, 1, 1, 2, 3, 3]
+expect next_mark(:first_snow, 40) == 65 and next_mark(:first_snow, 78) is none
+
+fn rule(feeling: Feeling, place: Place, action: Action) -> Rule { Rule { feeling, place, action } }
+
+// These are spoilers.
+fn solution(storm: Storm) -> List<Rule> {
+  match storm {
+    :first_snow => [rule(:cozy, :inside, :make_room), rule(:chilled, :by_chilled, :walk_downwind)]
+    :turncoat | :carousel => [
+      rule(:freezing, :on_edge, :walk_downwind),
+      rule(:cozy, :inside, :make_room),
+      rule(:anything, :anywhere, :push_in),
+    ]
+    :white_howl => [
+      rule(:cozy, :anywhere, :make_room),
+      rule(:freezing, :by_freezing, :walk_downwind),
+      rule(:anything, :anywhere, :push_in),
+    ]
+  }
+}
+
+test "three stars can be won in every storm, and standing still wins none" {
+  storm = Storm.all[each(0..4)]
+  expect stars(storm, Night(storm, solution(storm)).score()) == 3
+  expect stars(storm, Night(storm, []).score()) == 0
+}
+
+test "the starting manners win one star in the first storm, and no others" {
+  expect Storm.all.map(storm => stars(storm, Night(storm, manners.starter).score())) == [1, 0, 0, 0]
+}

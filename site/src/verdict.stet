@@ -1,0 +1,30 @@
+// The score, which takes the caption's place at dawn.
+import icons { Icon }
+import ./ice { colony_size }
+import ./names
+import ./night { Night }
+import ./rating
+
+pub view Verdict(record: Night) {
+  live score = record.score()
+  live star_count = rating.stars(record.storm, @score)
+
+  <div class="verdict">
+    <p class="score"><span class="sr-only">"Score: "</span><b>"{@score}"</b></p>
+    <div>
+      <h2>{rating.headline(@star_count)} <Stars count={@star_count}/></h2>
+      <p class="reason">
+        "That's the comfort of {names.full(record.coldest)}, the coldest of all {colony_size}."
+        if rating.next_mark(record.storm, @score) is some(mark) { " The next star is at {mark}." }
+      </p>
+    </div>
+  </div>
+}
+
+pub view Stars(count: Int) {
+  <span class="stars" role="img" aria-label="{count} of 3 stars">
+    for star in 0..3 {
+      <span class.won={star < count}><Icon name={icons.star}/></span>
+    }
+  </span>
+}

@@ -1,0 +1,31 @@
+import test_tabs { css }
+import ./helpers { choose_storm, open_page, run_to_dawn, text }
+import ./manners
+
+with test_tabs
+
+test "the score waits for dawn, and is the coldest bird's and not the average" {
+  set_time_limit(2m)
+  (tab, record) = (open_page(), Night(:first_snow, manners.starter))
+  expect (record.score(), record.average_comfort()) == (57, 86)
+  tab.click("Run the blizzard")
+  expect text(tab, ".score b") == ""
+  tab.click("Skip to dawn")
+  expect text(tab, ".score b") == "57"
+  expect text(tab, ".reason")
+    == "That's the comfort of {names.full(record.coldest)}, the coldest of all 300. "
+      + "The next star is at 65."
+  expect tab.count(css(".verdict .won")) == 1
+}
+
+test "a score stays with the manners and the storm that earned it" {
+  set_time_limit(2m)
+  tab = open_page()
+  choose_storm(tab, "Turncoat")
+  tab.click("Run the blizzard")
+  tab.type("Manner 2: feeling", "cozy or warmer")
+  tab.click("Skip to dawn")
+  expect text(tab, ".score b, .verdict h2") == "21 | Left out in the cold"
+  run_to_dawn(tab)
+  expect text(tab, ".score b, .verdict h2") == "62 | The warmth gets shared"
+}
