@@ -1,0 +1,65 @@
+import ./hex { Spot }
+import ./senses { Senses, Touch }
+import ./shuffle { Move }
+import ./warmth { Warmth }
+import ./wind { Heading, Speed, Wind }
+
+fn moment(
+  is_inside: Bool,
+  after: Warmth,
+  move: Move = :stayed,
+  heading: Heading = 0,
+  speed: Speed = 0,
+) -> Entry {
+  spot = Spot { column: 0, row: 0 }
+  touch: Touch = if is_inside { [7000; 6] } else { [none; 6] }
+  felt = Senses { warmth: 7000, wind: Wind { heading, speed }, touch }
+  Entry { from: spot, felt, move, spot, warmth: after }
+}
+
+fn told(life: [Entry]) -> List<Text> {
+  chapters("Bo", life).map(chapter => "{chapter.turn} {chapter.text}")
+}
+
+test "an eventful night is told in order" {
+  spot = Spot { column: 0, row: 0 }
+  life = [
+    moment(false, 5000, move: :squeezed_past(0)),
+    moment(true, 6000),
+    moment(true, 7000, move: :gave_way(1)),
+    moment(false, 4000, heading: 6),
+    moment(false, 2400, heading: 6, speed: 70),
+    moment(false, 2500, heading: 6, speed: 70),
+    moment(false, 3500, move: :walked([spot, spot, spot]), heading: 6),
+  ]
+  expect told(life) == [
+    "0 Dusk finds Bo on the edge, but out of the wind.",
+    "0 Pip Snowfoot is the first to make room for Bo.",
+    "1 There are feathers on every side. Bo's longest turn inside lasts 8 min.",
+    "2 Bo steps aside to let Mabel Waddles by.",
+    "3 The longest wait begins: 16 min on the edge, without a break.",
+    "3 The wind shifts, and catches Bo from the east.",
+    "5 This is the worst of it. Bo is freezing, with a comfort of 10.",
+    "6 Bo sets off on a first walk, and finds a snugger spot 3 steps away.",
+    "7 The sun comes up. Bo is shivering, but still standing.",
+  ]
+}
+
+test "a bird that's shut out all night" {
+  expect told([moment(false, 0, speed: 60), moment(false, 0, speed: 60)]) == [
+    "0 Dusk finds Bo on the windward edge, with nothing to hide behind.",
+    "0 Bo waits for a turn inside. It never comes.",
+    "1 This is the worst of it. Bo is freezing, with a comfort of 0.",
+    "2 The sun comes up. Bo is too cold to look up.",
+  ]
+}
+
+test "a bird that's warm all night has no low point" {
+  expect told([moment(true, 6000), moment(true, 9000)]) == [
+    "0 Dusk finds Bo tucked inside the huddle.",
+    "0 Bo never takes a turn on the edge.",
+    "2 The sun comes up. Bo is steaming gently.",
+  ]
+}
+
+expect [0, 14, 15, 38].map(duration) == ["0 min", "56 min", "1 h", "2 h 32 min"]
