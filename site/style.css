@@ -19,3 +19,4 @@
 }
 
 h2 { margin: 0 0 0.5rem; font-size: 1.2rem; }
+html { scroll-padding: 1.5rem; }

@@ -14,7 +14,16 @@ h1 { margin: 0; font-size: 1.9rem; }
 hgroup p { margin: 0; }
 
 .theater, .desk { display: grid; grid-template-columns: minmax(0, 1fr); gap: 0.7rem; }
-.desk { grid-area: 2 / 2 / span 2; gap: 1rem; }
+.desk { gap: 1rem; }
+
+.report {
+  grid-column: 1 / -1;
+  display: grid;
+  gap: 2rem;
+  padding: clamp(1rem, 3vw, 1.4rem);
+  border-radius: 14px;
+  background: var(--card);
+}
 
 /* The caption has room for its longest sentence, so that the controls below it don't jump. */
 .window { --caption-height: 4rem; overflow: hidden; border-radius: 14px; }
@@ -25,5 +34,4 @@ hgroup p { margin: 0; }
 
 @media (max-width: 1000px) {
   main { grid-template-columns: minmax(0, 1fr); padding: 0.9rem 0.75rem 2rem; }
-  .desk { grid-area: auto; }
 }

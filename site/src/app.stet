@@ -1,4 +1,5 @@
 import widgets/tooltips
+import ./biography { Biography }
 import ./blizzard
 import ./caption { Caption }
 import ./editor { Editor }
@@ -29,6 +30,11 @@ view Page() {
       <StormPicker/>
       <Editor/>
     </div>
+    if blizzard.has_ended and blizzard.shown is some(shown) and blizzard.followed is some(bird) {
+      <article class="report">
+        <Biography record={shown} bird={bird}/>
+      </article>
+    }
     <tooltips.Tooltips/>
   </main>
 }

@@ -18,6 +18,9 @@ pub var followed: Bird? = none
 pub var pace = Pace.steady
 pub var is_playing = false
 
+// This stays true when the player winds back, so that the story stays on the page.
+pub var has_ended = false
+
 // How many turns have been played, with a fraction for the one that's under way.
 var time = 0.0
 
@@ -43,6 +46,7 @@ pub fn choose(chosen: Storm) {
   @shown = none
   @followed = none
   @time = 0.0
+  @has_ended = false
   @is_playing = false
 }
 
@@ -50,13 +54,22 @@ pub fn run(rules: [Rule]) {
   @shown = Night(@storm, rules)
   @followed = @shown?.coldest
   @time = 0.0
+  @has_ended = false
   @is_playing = true
 }
 
 pub fn seek(turns: Int) {
   if @shown is none { return }
-  @time = F64(turns.clamp(0, turns_in_a_night))
   @is_playing = false
+  set_time(F64(turns))
+}
+
+fn set_time(turns: F64) {
+  @time = turns.clamp(0.0, F64(turns_in_a_night))
+  if @is_dawn {
+    @is_playing = false
+    @has_ended = true
+  }
 }
 
 pub fn play_or_pause() {
@@ -75,14 +88,12 @@ task play {
   run while @is_playing
 
   var last_frame = await Window.next_frame()
-  while not @is_dawn {
+  loop {
     now = await Window.next_frame()
 
     // A hidden tab gets no frames, so a long gap counts as a short one.
     seconds = min(now - last_frame, 250.0) / 1000.0
     last_frame = now
-    @time = min(@time + seconds * @pace.turns_a_second, F64(turns_in_a_night))
+    set_time(@time + seconds * @pace.turns_a_second)
   }
-
-  @is_playing = false
 }

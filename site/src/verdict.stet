@@ -1,6 +1,7 @@
 // The score, which takes the caption's place at dawn.
 import icons { Icon }
-import ./ice { colony_size }
+import ./blizzard
+import ./ice { Bird, colony_size }
 import ./names
 import ./night { Night }
 import ./rating
@@ -18,7 +19,16 @@ pub view Verdict(record: Night) {
         if rating.next_mark(record.storm, @score) is some(mark) { " The next star is at {mark}." }
       </p>
     </div>
+    <button on.click={read_story(record.coldest)}>
+      "Read the story" <Icon name={icons.arrow_down}/>
+    </button>
   </div>
+}
+
+fn read_story(bird: Bird) {
+  blizzard.follow(bird)
+  Window.focus("story")
+  Window.scroll_into_view("story")
 }
 
 pub view Stars(count: Int) {

@@ -1,0 +1,39 @@
+import test_tabs { css }
+import ./helpers { choose_storm, open_page, run_to_dawn, text }
+import ./manners
+
+with test_tabs
+
+test "with no manners, the story is of a bird who never gets in" {
+  set_time_limit(2m)
+  tab = open_page()
+  for _ in 0..2 { tab.click("Remove manner 1") }
+  tab.click("Run the blizzard")
+  expect text(tab, "#story") == ""
+  tab.click("Skip to dawn")
+  expect text(tab, "#story dd") == "0 | 0 min | 12 h | 0 times"
+  expect text(tab, "#story li p").contains("It never comes.")
+  choose_storm(tab, "Carousel")
+  expect text(tab, "#story") == ""
+}
+
+test "the chart and the chapters are the coldest bird's, and a chapter plays its moment" {
+  set_time_limit(2m)
+  (tab, record) = (open_page(), Night(:first_snow, manners.starter))
+  life = record.frames.map(frame => frame.entries[record.coldest])
+  run_to_dawn(tab)
+  tab.click("Read the story")
+  expect tab.is_focused(css("#story"))
+  expect text(tab, "#story h2") == "The long night of {names.full(record.coldest)}"
+  expect tab.count(css("rect.inside")) == life.count(entry => entry.felt.is_inside())
+  for turn in [0, 60, 179] {
+    expected = 2 + life[turn].warmth * 98 / 10_000
+    expect tab.attribute(css("rect.warmth[x='{turn}']"), "height") == "{expected}"
+  }
+
+  chapters = story.chapters(names.first(record.coldest), life)
+  expect tab.texts(css("#story li p")) == chapters.map(chapter => chapter.text)
+  tab.click(css("#story li:nth-of-type(4) button"))
+  expect text(tab, ".clock") == storms.clock(chapters[3].turn)
+  expect tab.is_visible("Pause") and tab.is_visible("The coldest bird")
+}
