@@ -3,6 +3,7 @@ import ./biography { Biography }
 import ./blizzard
 import ./caption { Caption }
 import ./editor { Editor }
+import ./roll_call { RollCall }
 import ./stage { Stage }
 import ./storm_picker { StormPicker }
 import ./timeline { Timeline }
@@ -32,6 +33,7 @@ view Page() {
     </div>
     if blizzard.has_ended and blizzard.shown is some(shown) and blizzard.followed is some(bird) {
       <article class="report">
+        <RollCall record={shown} followed={bird}/>
         <Biography record={shown} bird={bird}/>
       </article>
     }

@@ -66,3 +66,13 @@ pub fn Night.uses(self) -> List<Int> {
 
   counts
 }
+
+// Every bird, from the worst off to the best.
+pub fn Night.ranking(self) -> List<Bird> {
+  claim result.size == colony_size
+  claim every bird: Bird { result.has(bird) }
+  claim every at in 1..colony_size { @comfort(result[at - 1]) <= @comfort(result[at]) }
+
+  birds: List<Bird> = List.filled_by(colony_size, bird => bird)
+  birds.sorted_by(bird => @totals[bird])
+}

@@ -6,7 +6,7 @@ pub const max_warmth = 10_000
 pub type Warmth = Int where 0 <= it <= max_warmth
 pub type Comfort = Int where 0 <= it <= 100
 
-const numb_below = 2000
+pub const numb_below = 2000
 pub const freezing_below = 3000
 pub const chilled_below = 6000
 pub const too_warm_from = 8000

@@ -1,0 +1,26 @@
+import test_tabs { css }
+import ./helpers { open_page, run_to_dawn, text }
+import ./manners
+
+test "every bird has a bar, and picking one changes the story but not the score" with test_tabs {
+  set_time_limit(2m)
+  (tab, record) = (open_page(), Night(:first_snow, manners.starter))
+  comforts = List.filled_by(300, bird => record.comfort(bird)).sorted()
+  run_to_dawn(tab)
+  expect tab.count(css(".roll-call rect")) == 300
+  expect text(tab, ".spread")
+    .starts_with("Comfort runs from 57 to {comforts[299]}, and averages 86.")
+  for at in [0, 150, 299] {
+    expect tab.attribute(css(".roll-call rect[x='{at}']"), "height") == "{comforts[at] + 2}"
+  }
+
+  tab.type("Bird to follow", "300")
+  expect tab.texts(css("#story dd"))[0] == "{comforts[299]}"
+  expect tab.is_visible("One of the colony") and text(tab, ".score b") == "57"
+  tab.point_at(css(".roll-call svg"), 100.5, 50.0)
+  tab.pointer_down()
+  tab.pointer_up()
+  expect tab.value("Bird to follow") == "101"
+  tab.click("Read the story")
+  expect text(tab, ".ends b") == "{names.full(record.coldest)}, comfort 57"
+}
