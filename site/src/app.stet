@@ -1,3 +1,4 @@
+import widgets/toasts
 import widgets/tooltips
 import ./biography { Biography }
 import ./blizzard
@@ -37,6 +38,7 @@ view Page() {
         <Biography record={shown} bird={bird}/>
       </article>
     }
+    <toasts.ToastList/>
     <tooltips.Tooltips/>
   </main>
 }

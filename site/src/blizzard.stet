@@ -3,6 +3,7 @@ import ./colony { Colony, Entry, Frame }
 import ./ice { Bird }
 import ./manners { Rule }
 import ./night { Night }
+import ./saved
 import ./storms { Storm, Turn, turns_in_a_night }
 import ./warmth { Warmth }
 
@@ -68,6 +69,7 @@ fn set_time(turns: F64) {
   @time = turns.clamp(0.0, F64(turns_in_a_night))
   if @is_dawn {
     @is_playing = false
+    if not @has_ended and @shown is some(shown) { saved.keep_if_best(shown) }
     @has_ended = true
   }
 }

@@ -1,4 +1,5 @@
 // The rules that a player can write, and how a bird picks one.
+import json { Json }
 import ./senses { Senses }
 import ./warmth { Warmth, chilled_below, freezing_below, too_warm_from }
 
@@ -33,6 +34,11 @@ pub table Action | label: Str           | squeezes: Bool | walks: Bool {
 }
 
 pub data Rule { feeling: Feeling, place: Place, action: Action }
+
+pub Feeling is Json
+pub Place is Json
+pub Action is Json
+pub Rule is Json
 
 // What a new player starts with. It's a fair try, and leaves plenty to find.
 pub const starter: List<Rule> = [

@@ -1,6 +1,10 @@
 import widgets/tabs
 import ./blizzard
+import ./draft
+import ./rating
+import ./saved
 import ./storms { Storm }
+import ./verdict { Stars }
 
 pub view StormPicker() {
   <section>
@@ -13,8 +17,31 @@ pub view StormPicker() {
       selected={blizzard.storm}
       on.select={blizzard.choose(value)}
     >
-      view label(storm) { <span>{storm.title}</span> }
+      view label(storm) {
+        <span>{storm.title}</span>
+        <Stars count={rating.stars(storm, saved.bests.best(storm)?.score else 0)}/>
+      }
     </tabs.Tabs>
-    <tabs.Panel id="storms" class="outlook"><p>{blizzard.storm.forecast}</p></tabs.Panel>
+    <tabs.Panel id="storms" class="outlook">
+      <p>{blizzard.storm.forecast}</p><BestScore/>
+    </tabs.Panel>
   </section>
+}
+
+view BestScore() {
+  live marks = rating.marks(blizzard.storm)
+
+  <p class="best">
+    "Stars at {@marks[0]}, {@marks[1]} and {@marks[2]}."
+    if saved.bests.best(blizzard.storm) is some(best) {
+      " Your best is "
+      <b>"{best.score}"</b>
+      ". "
+      if best.rules != draft.rules {
+        <button class="link" on.click={draft.adopt(best.rules, "Your best manners are back.")}>
+          "Use those manners"
+        </button>
+      }
+    }
+  </p>
 }

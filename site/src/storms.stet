@@ -1,4 +1,5 @@
 // The blizzards. Each blows the same way every time, so only the manners can change a score.
+import json { Json }
 import ./wind { Heading, Speed, Wind }
 
 // A night runs from six in the evening to six in the morning.
@@ -15,6 +16,8 @@ pub table Storm | title: Str   | forecast: Str {
   carousel      | "Carousel"   | "It circles the colony all night, so no side stays safe."
   white_howl    | "White Howl" | "Savage gales from every quarter, with two short lulls."
 }
+
+pub Storm is Json
 
 // The wind's heading in each hour of the night.
 table headings(storm: Storm) -> [Heading; 12] {

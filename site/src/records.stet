@@ -1,0 +1,28 @@
+// The best score in each storm, and the manners that earned it.
+import json { Json }
+import ./manners { Rule }
+import ./storms { Storm }
+
+pub data Best { storm: Storm, score: Int, rules: List<Rule> }
+pub Best is Json
+
+pub data Records { bests: List<Best> = [] }
+pub Records is Json
+
+pub fn Records.best(self, storm: Storm) -> Best? { @bests.first_where(best => best.storm == storm) }
+
+pub fn Records.offer(edit self, attempt: Best) {
+  if @best(attempt.storm) is some(best) and best.score >= attempt.score { return }
+  @bests.retain(best => best.storm != attempt.storm)
+  @bests.push(attempt)
+}
+
+test "only a higher score in the same storm replaces a record" {
+  var records = Records {}
+  records.offer(Best { storm: :turncoat, score: 30, rules: [] })
+  records.offer(Best { storm: :carousel, score: 10, rules: [] })
+  records.offer(Best { storm: :turncoat, score: 31, rules: manners.starter })
+  records.offer(Best { storm: :turncoat, score: 31, rules: [] })
+  expect Storm.all.map(storm => records.best(storm)?.score) == [none, 31, 10, none]
+  expect records.best(:turncoat)?.rules == manners.starter
+}

@@ -1,0 +1,42 @@
+import test_tabs { css, wait }
+import ./helpers { open_page, run_to_dawn, text, written }
+
+with test_tabs
+
+test "a best score outlasts a worse run and a reload, and its manners can be brought back" {
+  set_time_limit(2m)
+  tab = open_page()
+  starter = written(tab)
+  run_to_dawn(tab)
+  expect not tab.is_visible("Use those manners")
+  tab.click("Remove manner 1")
+  run_to_dawn(tab)
+  tab.reload()
+  expect written(tab) == ["too_warm anywhere make_room"]
+  expect text(tab, ".best b") == "57" and tab.count(css(".storms .won")) == 1
+  tab.click("Use those manners")
+  expect written(tab) == starter
+  tab.click("Undo")
+  expect written(tab) == ["too_warm anywhere make_room"]
+  tab.click("Use those manners")
+  tab.click("Add a manner")
+  wait(500ms)
+  expect not tab.is_visible("Undo")
+}
+
+test "a night that's left before dawn sets no record" {
+  set_time_limit(2m)
+  tab = open_page()
+  tab.click("Run the blizzard")
+  tab.reload()
+  expect text(tab, ".best") == "Stars at 40, 65 and 78."
+}
+
+test "saved text that can't be read is passed over" {
+  set_time_limit(2m)
+  tab = open_page()
+  tab.store(:local, "huddle.draft", `[{"feeling":"peckish"}]`)
+  tab.store(:local, "huddle.records", "krill")
+  tab.reload()
+  expect written(tab).size == 2 and tab.count(css(".storms .won")) == 0
+}
