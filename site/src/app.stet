@@ -5,6 +5,7 @@ import ./blizzard
 import ./caption { Caption }
 import ./editor { Editor }
 import ./roll_call { RollCall }
+import ./sharing { ShareButton }
 import ./stage { Stage }
 import ./storm_picker { StormPicker }
 import ./timeline { Timeline }
@@ -17,6 +18,7 @@ view Page() {
         <h1>"Manners for a Huddle"</h1>
         <p>"Three hundred penguins, one set of rules. You're scored on whoever ends up coldest."</p>
       </hgroup>
+      <ShareButton/>
     </header>
     <div id="theater" class="theater">
       <div class="window">

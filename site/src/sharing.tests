@@ -1,0 +1,30 @@
+import test_tabs
+import ./helpers { choose_storm, open_page, text, written }
+
+with test_tabs
+
+test "the copied link has the storm and the manners" {
+  set_time_limit(2m)
+  tab = open_page()
+  choose_storm(tab, "Carousel")
+  tab.click("Remove manner 1")
+  tab.click("Share these manners")
+  expect (tab.copied() else "").ends_with("/#carousel/too_warm-anywhere-make_room")
+}
+
+test "a link is opened once, so a reload keeps later edits" {
+  set_time_limit(2m)
+  tab = open_page("/#white_howl/cozy-inside-circle")
+  expect written(tab) == ["cozy inside circle"]
+  expect text(tab, "[role=tab][aria-selected=true]") == "White Howl"
+  tab.type("Manner 1: place", "on the edge")
+  tab.reload()
+  expect written(tab) == ["cozy on_edge circle"]
+}
+
+test "a link that was cut short changes nothing, and says so" {
+  set_time_limit(2m)
+  tab = open_page("/#white_howl/cozy-ins")
+  expect written(tab).size == 2
+  expect tab.is_visible("That link is damaged, so your own manners are still here.")
+}
