@@ -3,7 +3,7 @@
 @palette { color: #ffb85c; gray: cool }
 
 /* It's always night here, so the page has no light theme. */
-:root, .dark {
+:root:has(.dark), .dark {
   --background: #080f1f;
   --card: #111c33;
   --popover: #16233f;

@@ -4,7 +4,8 @@ import ./rulebook { most_rules }
 import ./storms { Storm }
 
 pub fn encode(storm: Storm, rules: [Rule]) -> Text {
-  storm.name + rules.map(rule => "/{rule.feeling.name}-{rule.place.name}-{rule.action.name}").join("")
+  storm.name
+    + rules.map(rule => "/{rule.feeling.name}-{rule.place.name}-{rule.action.name}").join("")
 }
 
 pub fn decode(text: Str) -> (Storm, List<Rule>)? {

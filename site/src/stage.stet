@@ -32,7 +32,7 @@ pub view Stage() {
       height={scene.height}
       role="img"
       aria-label="Heat map of the colony"
-      on.click={pick_bird(event)}
+      on.pointerup={pick_bird(event)}
     ></canvas>
     <canvas
       class="snow"
