@@ -4,6 +4,7 @@ import ./biography { Biography }
 import ./blizzard
 import ./caption { Caption }
 import ./editor { Editor }
+import ./guide { FieldNote, GuideButton }
 import ./roll_call { RollCall }
 import ./sharing { ShareButton }
 import ./stage { Stage }
@@ -18,6 +19,7 @@ view Page() {
         <h1>"Manners for a Huddle"</h1>
         <p>"Three hundred penguins, one set of rules. You're scored on whoever ends up coldest."</p>
       </hgroup>
+      <GuideButton/>
       <ShareButton/>
     </header>
     <div id="theater" class="theater">
@@ -33,6 +35,7 @@ view Page() {
     <div class="desk">
       <StormPicker/>
       <Editor/>
+      <FieldNote/>
     </div>
     if blizzard.has_ended and blizzard.shown is some(shown) and blizzard.followed is some(bird) {
       <article class="report">

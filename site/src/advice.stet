@@ -1,0 +1,35 @@
+// A nudge for the player, chosen from what went wrong in a night.
+import ./colony { Entry }
+import ./ice { colony_size }
+import ./night { Night }
+import ./rating
+import ./storms { turns_in_a_night }
+
+pub table Hint | text: Str {
+  mastered     | "That's about as well as it can be done. Do the same manners work in the other storms?"
+  nobody_moved | "Nobody moved all night. A cold bird has to walk, or push toward one that makes room."
+  no_way_in    | "Nobody was let in. A swap takes two manners: one to walk or push, and one to make room."
+  few_let_in   | "Few birds were let in. Look at the color of the second row. Would those birds make room?"
+  strung_out   | "All that walking stretched the huddle thin, and a thin huddle has more edge. Send fewer walkers."
+  no_walkers   | "Birds are trading places, but nobody walks. One that's stuck on the front could go round."
+  close        | "The warmth is moving. Read the coldest bird's story, and look for where it got stuck."
+}
+
+// A round huddle has about 60 birds on its edge.
+const edge_of_a_thin_huddle = 70
+
+pub fn hint(record: Night) -> Hint {
+  swaps = count(record, entry => entry.move is :gave_way(_))
+  walks = count(record, entry => entry.move is :walked(_))
+  edge = count(record, entry => not entry.felt.is_inside()) / turns_in_a_night
+  if rating.stars(record.storm, record.score()) == 3 { return :mastered }
+  if swaps + walks == 0 { return :nobody_moved }
+  if swaps == 0 { return :no_way_in }
+  if swaps < 4 * colony_size { return :few_let_in }
+  if edge >= edge_of_a_thin_huddle { return :strung_out }
+  if walks == 0 { :no_walkers } else { :close }
+}
+
+fn count(record: Night, counts: fn(Entry) -> Bool) -> Int {
+  record.frames.sum(frame => frame.entries.count(counts))
+}

@@ -1,0 +1,17 @@
+import ./link
+
+fn hint_for(address: Str) -> Hint {
+  (storm, rules) = link.decode(address) else panic("the test's link is wrong")
+  hint(Night(storm, rules))
+}
+
+expect hint_for("first_snow/chilled-anywhere-push_in") == :nobody_moved
+expect hint_for("first_snow/chilled-anywhere-walk_downwind") == :no_way_in
+
+expect hint_for("first_snow/chilled-anywhere-walk_downwind/too_warm-anywhere-make_room")
+  == :few_let_in
+
+expect hint_for("white_howl/chilled-anywhere-walk_downwind/cozy-anywhere-make_room") == :strung_out
+expect hint_for("first_snow/chilled-anywhere-push_in/cozy-anywhere-make_room") == :no_walkers
+expect hint_for("first_snow/chilled-anywhere-walk_downwind/cozy-anywhere-make_room") == :close
+expect hint_for("first_snow/cozy-inside-make_room/chilled-by_chilled-walk_downwind") == :mastered
