@@ -35,11 +35,18 @@ fn pose(entry: Entry, part: F64) -> Figure {
   }
 
   Figure {
-    at: trail.last() else start.toward(Point.of(entry.spot), eased),
+    at: trail.last() else sidestep(start, Point.of(entry.spot), eased),
     warmth: F64(entry.felt.warmth) + F64(entry.warmth - entry.felt.warmth) * part,
     is_moving: entry.move != :stayed and 0.0 < part < 1.0,
     trail,
   }
+}
+
+// Two birds that trade places each keep to their right, so they aren't drawn through each other.
+fn sidestep(from: Point, to: Point, part: F64) -> Point {
+  straight = from.toward(to, part)
+  swerve = 1.3 * part * (1.0 - part)
+  Point { x: straight.x - (to.y - from.y) * swerve, y: straight.y + (to.x - from.x) * swerve }
 }
 
 fn first_part(route: [Point], part: F64) -> List<Point> {

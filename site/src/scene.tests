@@ -20,6 +20,11 @@ test "a walker is drawn along its path, and not straight through the huddle" {
   expect pose(entry, 1.0).at == Point.of(end)
 }
 
+test "birds that trade places pass side by side" {
+  (west, east) = (Point { x: 0.0, y: 0.0 }, Point { x: 1.0, y: 0.0 })
+  expect sidestep(west, east, 0.5).distance(sidestep(east, west, 0.5)) > 0.6
+}
+
 test "however the huddle stretches, every bird stays in the square that a phone shows" {
   march = Rule { feeling: :anything, place: :in_wind, action: :walk_downwind }
   for frame in Night(:white_howl, [march]).frames {
