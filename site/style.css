@@ -19,4 +19,8 @@
 }
 
 h2 { margin: 0 0 0.5rem; font-size: 1.2rem; }
+
+/* In its usual corner, a toast would cover the button that runs the blizzard. */
+.toasts { --toasts-inset: 0.8rem 1rem auto auto; }
+
 html { scroll-padding: 1.5rem; }

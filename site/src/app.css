@@ -3,7 +3,9 @@ main {
   grid-template-columns: minmax(0, 1fr) 27rem;
   align-items: start;
   gap: 1rem 1.6rem;
-  max-width: 88rem;
+
+  /* A short window gets a narrower page, so that the picture and its controls fit together. */
+  max-width: clamp(70rem, 150dvh + 10rem, 104rem);
   margin: 0 auto;
   padding: 1.1rem 1.5rem 2rem;
 }

@@ -25,6 +25,10 @@ li { display: flex; align-items: start; gap: 0.8rem; margin: 0; }
 li button { flex: none; font-variant-numeric: tabular-nums; }
 li p { margin: 0.15rem 0 0; font: 1.02rem/1.3 var(--font-heading); }
 
+@media (max-width: 640px) {
+  dl { display: grid; grid-template-columns: 1fr 1fr; }
+}
+
 @media (max-width: 1000px) {
   section { grid-template-columns: minmax(0, 1fr); }
 }

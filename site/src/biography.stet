@@ -31,7 +31,7 @@ pub view Biography(record: Night, bird: Bird) {
           <dd>{story.duration(@life.count(entry => entry.warmth < freezing_below))}</dd>
         </div>
         <div>
-          <dt>"Let by"</dt>
+          <dt>"Given room"</dt>
           <dd>
             {@life.count(entry => entry.move is :squeezed_past(_)).with_noun("time", "times")}
           </dd>

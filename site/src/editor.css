@@ -26,3 +26,14 @@ h2, p { margin: 0; }
 .add { border: 1px dashed var(--border); }
 .run { height: 2.9rem; margin-top: 0.3rem; font-size: 1rem; font-weight: 600; }
 .stale { color: var(--primary); font-size: 0.82rem; text-align: center; }
+
+/* A phone gives the fields the row's whole width, with the rest on a line above them. */
+@media (max-width: 460px) {
+  .rule { grid-template-columns: 2rem minmax(0, 1fr) minmax(0, 1.2fr) 2rem; }
+  .outcome { display: contents; }
+  .word:first-child { grid-area: 1 / 1 / 2 / 3; justify-self: start; }
+  .usage { grid-area: 1 / 3; }
+  .outcome button { grid-area: 1 / 4; }
+  .rule > select { grid-column: span 2; }
+  .outcome select { grid-column: 2 / -1; width: 100%; }
+}

@@ -4,6 +4,6 @@
 .guide { width: min(40rem, 100vw - 1.5rem); max-width: none; color: #c4d3ea; }
 header { display: flex; align-items: center; justify-content: space-between; }
 h2, b { margin: 0; color: white; }
-dl { display: grid; grid-template-columns: minmax(5rem, auto) 1fr; gap: 0.4rem 1rem; }
+dl { display: grid; grid-template-columns: minmax(5rem, auto) 1fr; align-items: baseline; gap: 0.4rem 1rem; }
 dt { color: var(--primary); font-weight: 600; }
 dt, dd { margin: 0; }

@@ -5,3 +5,8 @@ path { stroke: var(--primary); stroke-width: 3; vector-effect: non-scaling-strok
 input { display: block; width: 100%; margin: 0; }
 .ends { display: flex; justify-content: space-between; font-size: 0.8rem; }
 b { color: white; }
+
+/* Gaps narrower than a pixel would shimmer. */
+@media (max-width: 1000px) {
+  rect { width: 1px; shape-rendering: crispEdges; }
+}

@@ -1,6 +1,7 @@
 // The forecast, and the controls for playing a night.
 import icons { Icon }
 import ./blizzard { Pace }
+import ./draft
 import ./storms { turns_in_a_night, turns_in_an_hour }
 import ./wind { Wind }
 
@@ -37,8 +38,9 @@ view PlayButton() {
   <button
     class="icon"
     aria-label={if blizzard.is_playing { "Pause" } else { "Play" }}
-    disabled={blizzard.shown is none}
-    on.click={blizzard.play_or_pause()}
+    on.click={
+      if blizzard.shown is none { blizzard.run(draft.rules) } else { blizzard.play_or_pause() }
+    }
   >
     <Icon name={if blizzard.is_playing { icons.pause } else { icons.play }}/>
   </button>

@@ -7,7 +7,7 @@ test "the night waits to be run, plays at the chosen pace, and can be paused" {
   set_time_limit(2m)
   tab = open_page()
   wait(1s)
-  expect text(tab, ".clock") == "18:00" and tab.is_disabled("Play")
+  expect text(tab, ".clock") == "18:00" and tab.is_disabled("Time of night")
   tab.click("Run the blizzard")
   wait(2100ms)
   expect text(tab, ".clock") == "18:32"
@@ -39,8 +39,8 @@ test "the wind follows the slider, and another storm starts from dusk" {
   choose_storm(tab, "First Snow")
   expect text(tab, ".gale") == "50 km/h from the north"
   choose_storm(tab, "Turncoat")
-  expect text(tab, ".clock") == "18:00" and tab.is_disabled("Play")
-  tab.click("Run the blizzard")
+  expect text(tab, ".clock") == "18:00" and tab.is_disabled("Time of night")
+  tab.click("Play")
   tab.type("Time of night", "45")
   expect text(tab, ".gale") == "75 km/h from the east"
   expect tab.attribute(css(".forecast .now"), "aria-label") == "21:00, 75 km/h from the east"
