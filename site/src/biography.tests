@@ -1,5 +1,6 @@
 import test_tabs { css }
 import ./helpers { choose_storm, open_page, run_to_dawn, text }
+import ./link
 import ./manners
 
 with test_tabs
@@ -36,4 +37,22 @@ test "the chart and the chapters are the coldest bird's, and a chapter plays its
   tab.click(css("#story li:nth-of-type(4) button"))
   expect text(tab, ".clock") == storms.clock(chapters[3].turn)
   expect tab.is_visible("Pause") and tab.is_visible("The coldest bird")
+}
+
+test "the figures count the right turns" {
+  set_time_limit(2m)
+  address = "turncoat/chilled-anywhere-push_in/cozy-anywhere-make_room"
+  (storm, rules) = link.decode(address) else panic("the test's link is wrong")
+  (tab, record) = (open_page("/#{address}"), Night(storm, rules))
+  run_to_dawn(tab)
+  var inside = 0, freezing = 0, welcomes = 0
+  for frame in record.frames {
+    entry = frame.entries[record.coldest]
+    if not entry.felt.touch.has(none) { inside += 1 }
+    if entry.warmth < 3000 { freezing += 1 }
+    if entry.move is :squeezed_past(_) { welcomes += 1 }
+  }
+
+  expect tab.texts(css("#story dd"))
+    == ["58", story.duration(inside), story.duration(freezing), "{welcomes} times"]
 }

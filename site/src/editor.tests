@@ -1,5 +1,6 @@
 import test_tabs { css, wait }
 import ./helpers { open_page, run_to_dawn, text, written }
+import ./night { Night }
 
 with test_tabs
 
@@ -57,4 +58,12 @@ test "usage is shown only while the list is the one that was run" {
   expect text(tab, ".stale") == "The night on show used your earlier manners."
   tab.type("Manner 1: place", "anywhere")
   expect text(tab, ".usage") == "100% of turns" and text(tab, ".stale") == ""
+}
+
+test "each manner shows its own usage" {
+  set_time_limit(2m)
+  tab = open_page()
+  tab.click("Run the blizzard")
+  counts = Night(:first_snow, manners.starter).uses()
+  expect tab.texts(css(".usage")) == counts.map(count => "{count / 540}% of turns")
 }

@@ -31,3 +31,20 @@ test "the legend counts the birds as they are at the time on the clock" {
         + "{below[1] - below[0]} chilled | {below[0]} freezing"
   }
 }
+
+test "later in the night, birds are painted where they stand and in their own warmth's color" {
+  set_time_limit(2m)
+  (tab, map) = (open_page(), role(:img, "Heat map of the colony"))
+  tab.click("Run the blizzard")
+  tab.type("Time of night", "120")
+  frame = Night(:first_snow, manners.starter).frames[120]
+  view = Scene(frame, 0.0)
+  scale = tab.bounding_box(map).width / scene.width
+  for bird in [0, 100, 200, 299] {
+    entry = frame.entries[bird]
+    at = view.to_pixels(Point.of(entry.from))
+    belly = tab.color_at(map, at.x * scale, (at.y + view.zoom * 0.13) * scale)
+    expected = heat.color(F64(entry.felt.warmth))
+    expect belly.r == expected.red() and belly.g == expected.green() and belly.b == expected.blue()
+  }
+}

@@ -43,5 +43,6 @@ test "the wind follows the slider, and another storm starts from dusk" {
   tab.click("Play")
   tab.type("Time of night", "45")
   expect text(tab, ".gale") == "75 km/h from the east"
+  expect (tab.attribute(css(".gale .arrow"), "style") else "").contains("180deg")
   expect tab.attribute(css(".forecast .now"), "aria-label") == "21:00, 75 km/h from the east"
 }
