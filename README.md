@@ -20,7 +20,7 @@ The browser keeps your manners and your best scores. Nothing in a night is rando
 
 ## The rules that it keeps
 
-**Each penguin acts on its first matching rule.** It's proved that the rule that's picked is the first that matches, and that in every turn a bird either stays on its spot or makes a kind of move that this rule allows. So nobody is moved by a neighbor without making room. What each condition means, that a bird does move when it can, and where it goes are only tested.
+**Each penguin acts on its first matching rule.** It's proved that the rule that's picked is the first that matches, and that in every turn a bird either stays on its spot or makes a kind of move that this rule allows. A bird whose rule says to stand still keeps its spot, whatever its neighbors do. What each condition means, that a bird does move when it can, and where it goes are only tested.
 
 **It uses only its own warmth, the local wind and touching neighbors.** It's proved that a rule is picked from just the bird's warmth, the wind that reaches it, and the warmth of the birds on the six spots around it. Its steps are chosen in footwork.stet, which is never given the ice. What it's told at each step of a walk, and how much wind gets through the crowd, are only tested.
 

@@ -41,6 +41,12 @@ pub fn Colony.new(gale: Wind) -> Colony {
 
 pub fn Colony.take_turn(edit self, rules: [Rule], gale: Wind, turn: Turn) -> Frame {
   claim follows(result, rules)
+
+  // Whatever its neighbors do, a bird that means to stand still keeps its spot.
+  claim every entry in result.entries {
+    if manners.action_for(rules, entry.felt) == :stand_still { entry.spot == entry.from }
+  }
+
   claim every bird: Bird {
     result.entries[bird].felt == (old self).senses(bird, gale)
       and result.entries[bird].from == old @ground.spots[bird]
