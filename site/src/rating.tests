@@ -4,6 +4,27 @@ import ./night { Night }
 expect [0, 39, 40, 64, 65, 78, 100].map(score => stars(:first_snow, score)) == [0, 0, 1, 1, 2, 3, 3]
 expect next_mark(:first_snow, 40) == 65 and next_mark(:first_snow, 78) is none
 
+// Only a best's score is saved, so moving a mark would give or take stars that were won long ago.
+test "each storm's stars begin exactly at its marks" {
+  (storm, expected) = each(
+    (Storm.first_snow, [40, 65, 78]),
+    (Storm.turncoat, [35, 55, 70]),
+    (Storm.carousel, [30, 45, 60]),
+    (Storm.white_howl, [25, 38, 50]),
+  )
+  for won, mark in expected {
+    expect (stars(storm, mark - 1), stars(storm, mark)) == (won, won + 1)
+    expect next_mark(storm, mark - 1) == mark and next_mark(storm, mark) == expected.get(won + 1)
+  }
+}
+
+test headline {
+  0 => "Left out in the cold"
+  1 => "The colony scrapes through"
+  2 => "The warmth gets shared"
+  3 => "Impeccable manners"
+}
+
 fn rule(feeling: Feeling, place: Place, action: Action) -> Rule { Rule { feeling, place, action } }
 
 // These are spoilers.

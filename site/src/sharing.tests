@@ -1,5 +1,5 @@
 import test_tabs
-import ./helpers { choose_storm, open_page, text, written }
+import ./helpers { choose_storm, open_page, run_to_dawn, text, written }
 
 with test_tabs
 
@@ -27,4 +27,17 @@ test "a link that was cut short changes nothing, and says so" {
   tab = open_page("/#white_howl/cozy-ins")
   expect written(tab).size == 2
   expect tab.is_visible("That link is damaged, so your own manners are still here.")
+}
+
+// link.tests pins the same nights, but runs as native code.
+test "a link gives the same score and the same coldest bird in a browser" {
+  set_time_limit(2m)
+  tab = open_page("/#white_howl/anything-anywhere-walk_downwind")
+  run_to_dawn(tab)
+  expect text(tab, ".score b, #story h2") == "10 | The long night of Fitz Sleet"
+  tab.visit(
+    "/#carousel/cozy-inside-make_room/cozy-sheltered-walk_upwind/chilled-on_edge-walk_downwind"
+  )
+  run_to_dawn(tab)
+  expect text(tab, ".score b, #story h2") == "14 | The long night of Ingrid Snowfoot"
 }

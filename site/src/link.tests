@@ -1,0 +1,67 @@
+// Links and saved bests outlive this build, so these nights are pinned down to the last step. If a
+// change fails here, it changes the night behind every link that has been sent, and the stars of
+// every score that has been saved.
+import ./colony { Entry }
+import ./names
+import ./night { Night }
+
+fn play(address: Str) -> Night {
+  (storm, rules) = decode(address) else panic("a link that was once sent no longer opens")
+  Night(storm, rules)
+}
+
+// This is written out by hand, so that renaming a field or a case leaves a fingerprint as it is.
+fn numbers(entry: Entry) -> List<Int> {
+  move: List<Int> = match entry.move {
+    :stayed => [0]
+    :squeezed_past(other) => [1, other]
+    :gave_way(other) => [2, other]
+    :walked(path) => [3] + path.flat_map(spot => [spot.column, spot.row])
+    :turned_back => [4]
+  }
+
+  move + [entry.felt.wind.speed, entry.spot.column, entry.spot.row, entry.warmth]
+}
+
+fn fingerprint(record: Night) -> Int {
+  var hash = 0
+  for frame in record.frames {
+    for entry in frame.entries {
+      for number in numbers(entry) { hash = (hash * 65_599 + number).floor_mod(999_999_937) }
+    }
+  }
+
+  hash
+}
+
+fn outcome(address: Str) -> Text {
+  record = play(address)
+  "{record.score()} {names.full(record.coldest)} {fingerprint(record)}"
+}
+
+// Between them, these have every storm, feeling and place, and every action that moves a bird.
+test "a link plays the night that it always has" {
+  expect outcome("first_snow") == "0 Hugo Sleet 946735191"
+  expect outcome("white_howl/anything-anywhere-walk_downwind") == "10 Fitz Sleet 601519645"
+  expect outcome("first_snow/chilled-anywhere-walk_downwind/too_warm-anywhere-make_room")
+    == "57 Una Waddles 572798409"
+  expect outcome(
+    "turncoat/freezing-in_wind-circle/cozy-by_chilled-make_room/anything-by_too_warm-push_in"
+  ) == "15 Wren Pebble 513871436"
+  expect outcome(
+    "carousel/cozy-inside-make_room/cozy-sheltered-walk_upwind/chilled-on_edge-walk_downwind"
+  ) == "14 Ingrid Snowfoot 977217946"
+  expect outcome(
+    "white_howl/cozy-anywhere-make_room/freezing-by_freezing-circle/anything-anywhere-push_in"
+  ) == "36 Tobin Waddles 781304521"
+}
+
+test "the words that links and saves are written in stay the same" {
+  expect Storm.all.map(storm => storm.name).join(" ") == "first_snow turncoat carousel white_howl"
+  expect Feeling.all.map(feeling => feeling.name).join(" ")
+    == "anything freezing chilled cozy too_warm"
+  expect Place.all.map(place => place.name).join(" ")
+    == "anywhere on_edge inside in_wind sheltered by_freezing by_chilled by_too_warm"
+  expect Action.all.map(action => action.name).join(" ")
+    == "stand_still walk_downwind walk_upwind circle push_in make_room"
+}
