@@ -16,6 +16,8 @@ pub type Night {
   claim every frame in @frames { colony.follows(frame, @rules) }
   claim every bird: Bird { @totals[bird] == total_comfort(@frames, bird) }
   claim every bird: Bird { @totals[@coldest] <= @totals[bird] }
+  // A tie goes to the bird with the lowest number.
+  claim every bird in 0..@coldest { @totals[@coldest] < @totals[bird] }
 
 fn total_comfort(frames: [Frame], bird: Bird) -> Int {
   frames.sum(frame => warmth.comfort(frame.entries[bird].warmth))
@@ -72,6 +74,9 @@ pub fn Night.ranking(self) -> List<Bird> {
   claim result.size == colony_size
   claim every bird: Bird { result.has(bird) }
   claim every at in 1..colony_size { @comfort(result[at - 1]) <= @comfort(result[at]) }
+
+  // The roll call begins with the bird whose story is told, even in a tie.
+  claim result[0] == @coldest
 
   birds: List<Bird> = List.filled_by(colony_size, bird => bird)
   birds.sorted_by(bird => @totals[bird])

@@ -24,6 +24,12 @@ test "the score is the least of three hundred comforts, worked out from the reco
   expect night.average_comfort() == sums.sum() / 54_000
 }
 
+test "of three birds that tie for coldest, the first is chosen, and leads the roll call" {
+  night = Night(:white_howl, [Rule { feeling: :freezing, place: :sheltered, action: :walk_upwind }])
+  expect [276, 278, 290].all(bird => night.totals[bird] == 0)
+  expect night.coldest == 276 and night.ranking()[..3] == [276, 278, 290]
+}
+
 test "each turn has the storm's wind, and starts where the last one ended" {
   night = Night(:carousel, [walk])
   for turn in 1..180 {

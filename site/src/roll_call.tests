@@ -24,3 +24,12 @@ test "every bird has a bar, and picking one changes the story but not the score"
   tab.click("Read the story")
   expect text(tab, ".ends b") == "{names.full(record.coldest)}, comfort 57"
 }
+
+test "in a tie, the verdict, the story and the first bar are all the same bird's" with test_tabs {
+  set_time_limit(2m)
+  (tab, name) = (open_page("/#white_howl/freezing-sheltered-walk_upwind"), names.full(276))
+  run_to_dawn(tab)
+  expect tab.value("Bird to follow") == "1" and text(tab, ".ends b") == "{name}, comfort 0"
+  expect text(tab, "#story h2") == "The long night of {name}"
+  expect text(tab, ".reason").starts_with("That's the comfort of {name},")
+}
