@@ -4,11 +4,41 @@ import ./hex { Side, turned }
 import ./manners { Action }
 import ./senses { Touch, neighbor_count }
 import ./warmth { Warmth }
-import ./wind { Heading }
+import ./wind { Heading, degrees_off }
+
+// Whether a bird would take the place of this neighbor, if it were offered.
+pub spec fn wants(
+  action: Action,
+  own: Warmth,
+  heading: Heading,
+  side: Side,
+  neighbor: Warmth,
+) -> Bool {
+  match action {
+    :walk_downwind => degrees_off(side, heading) < 90
+    :walk_upwind => degrees_off(side, heading) > 90
+    :push_in => neighbor > own
+    :stand_still | :circle | :make_room => false
+  }
+}
 
 // Returns the side of the neighbor to trade places with, out of those who are making room.
 pub fn side_to_squeeze(action: Action, own: Warmth, heading: Heading, making_room: Touch) -> Side? {
   claim if result is some(side) { making_room[side] is not none and action.squeezes }
+  claim if result is some(side) and making_room[side] is some(chosen) {
+    wants(action, own, heading, side, chosen)
+  }
+
+  // It only passes over a place that it wants for one that's at least as good.
+  claim every other: Side {
+    if making_room[other] is some(offered) and wants(action, own, heading, other, offered) {
+      result is some(side) and match action {
+        :walk_downwind => degrees_off(side, heading) <= degrees_off(other, heading)
+        :walk_upwind => degrees_off(side, heading) >= degrees_off(other, heading)
+        else => making_room[side] is some(chosen) and chosen >= offered
+      }
+    }
+  }
 
   var best: Side? = none, most_appeal = 0
   for side in 0..6 {
@@ -35,9 +65,37 @@ pub table Flipper | sixths: Int {
 
 pub data Step { side: Side, flipper: Flipper }
 
+// The step is onto a free spot, past a bird on the flipper's side.
+pub spec fn Step.hugs_the_edge(self, touch: Touch) -> Bool {
+  touch[@side] is none and touch[turned(@side, @flipper.sixths)] is not none
+}
+
+// A bird can get out if it has from one to four neighbors, all in a row.
+pub spec fn can_get_out(touch: Touch) -> Bool {
+  any first in 0..6 {
+    any length in 1..=4 {
+      every side in 0..6 {
+        (touch[side] is not none) == ((side + 6 - first) % 6 < length)
+      }
+    }
+  }
+}
+
 // Returns none if the bird can't get out to walk along the edge.
 pub fn first_step(action: Action, heading: Heading, touch: Touch) -> Step? {
-  claim if result is some(step) { touch[step.side] is none and action.walks }
+  claim (result is not none) == (action.walks and can_get_out(touch))
+  claim if result is some(step) { step.hugs_the_edge(touch) }
+
+  // Of the two ways along the edge, it takes the one that its manner names.
+  claim every other: Step {
+    if result is some(step) and other.hugs_the_edge(touch) {
+      match action {
+        :walk_downwind => degrees_off(step.side, heading) <= degrees_off(other.side, heading)
+        :walk_upwind => degrees_off(step.side, heading) >= degrees_off(other.side, heading)
+        else => step.flipper == :right
+      }
+    }
+  }
 
   if not action.walks or neighbor_count(touch) > 4 or is_a_link(touch) { return none }
   clockwise = try way_out(touch, :right)
@@ -73,7 +131,13 @@ fn is_a_link(touch: Touch) -> Bool {
 
 // The walker turns toward the huddle as tightly as it can.
 pub fn Step.next(self, touch: Touch) -> Step? {
-  claim if result is some(step) { touch[step.side] is none }
+  claim (result is none) == every side: Side { touch[side] is not none }
+  claim if result is some(step) { touch[step.side] is none and step.flipper == @flipper }
+
+  // The bird that it has just stepped past is now behind its flipper.
+  claim if result is some(step) and touch[turned(@side, 2 * @flipper.sixths)] is not none {
+    step.hugs_the_edge(touch)
+  }
 
   for away in 0..6 {
     side = turned(@side, @flipper.sixths * (1 - away))

@@ -1,7 +1,7 @@
 // The rules that a player can write, and how a bird picks one.
 import json { Json }
 import ./senses { Senses }
-import ./warmth { Warmth, chilled_below, freezing_below, too_warm_from }
+import ./warmth { Band, Warmth, chilled_below, freezing_below, too_warm_from }
 
 pub table Feeling | label: Str {
   anything        | "feeling anything"
@@ -47,6 +47,14 @@ pub const starter: List<Rule> = [
 ]
 
 pub fn Feeling.fits(self, warmth: Warmth) -> Bool {
+  // A manner's words agree with the band that the caption and the legend give the bird.
+  claim result == match Band.of(warmth) {
+    :freezing => self is :anything | :freezing | :chilled
+    :chilled => self is :anything | :chilled
+    :cozy => self is :anything | :cozy
+    :too_warm => self is :anything | :cozy | :too_warm
+  }
+
   match self {
     :anything => true
     :freezing => warmth < freezing_below
@@ -56,7 +64,22 @@ pub fn Feeling.fits(self, warmth: Warmth) -> Bool {
   }
 }
 
+spec fn is_by(felt: Senses, band: Band) -> Bool {
+  any neighbor in felt.touch { neighbor is some(other) and Band.of(other) == band }
+}
+
 fn Place.fits(self, felt: Senses) -> Bool {
+  claim result == match self {
+    :anywhere => true
+    :on_edge => any neighbor in felt.touch { neighbor is none }
+    :inside => every neighbor in felt.touch { neighbor is not none }
+    :in_wind => felt.wind.speed >= 40
+    :sheltered => felt.wind.speed < 40
+    :by_freezing => is_by(felt, :freezing)
+    :by_chilled => is_by(felt, :chilled) or is_by(felt, :freezing)
+    :by_too_warm => is_by(felt, :too_warm)
+  }
+
   match self {
     :anywhere => true
     :on_edge => not felt.is_inside()
@@ -89,6 +112,14 @@ pub fn first_match(rules: [Rule], felt: Senses) -> Size? {
 
 // A bird that no rule matches stands still.
 pub fn action_for(rules: [Rule], felt: Senses) -> Action {
+  claim every at, rule in rules {
+    if rule.matches(felt) and every earlier in 0..at { not rules[earlier].matches(felt) } {
+      result == rule.action
+    }
+  }
+
+  claim if every rule in rules { not rule.matches(felt) } { result == :stand_still }
+
   first = first_match(rules, felt) else return :stand_still
   rules[first].action
 }

@@ -8,6 +8,12 @@ pub type Speed = Int where 0 <= it <= 200
 
 pub data Wind { heading: Heading, speed: Speed }
 
+// The angle between a side and a heading, from 0 to 180.
+pub spec fn degrees_off(side: Side, heading: Heading) -> Int {
+  apart = (side * 60 - heading * 30).abs()
+  min(apart, 360 - apart)
+}
+
 const cosines = [100, 87, 50, 0, -50, -87, -100, -87, -50, 0, 50, 87]
 
 // How well a side lines up with a heading, from 100 for straight along it to -100 for against it.
