@@ -30,7 +30,19 @@ pub fn Ice.new() -> Ice {
   Ice { spots, occupants }
 }
 
+pub spec fn bird_on(spots: [Spot], spot: Spot) -> Bird? {
+  require spots.size == colony_size
+  claim if result is some(bird) {
+    spots[bird] == spot
+  } else {
+    every bird: Bird { spots[bird] != spot }
+  }
+
+  try spots.find(spot)
+}
+
 pub fn Ice.occupant(self, spot: Spot) -> Bird? {
+  claim result == bird_on(@spots, spot)
   claim every bird: Bird { (result == bird) == (@spots[bird] == spot) }
 
   @occupants.get(spot)

@@ -1,4 +1,5 @@
 // The moving part of a turn. Birds go one at a time, and this file tells each one what it touches.
+import ./fair_play { Crowd, History }
 import ./footwork { Step }
 import ./hex { Spot }
 import ./ice { Bird, Ice, colony_size }
@@ -34,24 +35,57 @@ pub fn carry_out(
   claim result.size == colony_size
   claim every bird: Bird { result[bird].is_part_of(intents[bird].action) }
 
+  // No bird passes up a move that its manner calls for.
+  claim fair_play.is_played_out(
+    old ground.spots,
+    Crowd { spots: ground.spots, moves: result },
+    intents,
+    heading,
+    order,
+  )
+
   // Nobody is shoved.
   claim every bird: Bird {
     if result[bird] is :stayed { ground.spots[bird] == old ground.spots[bird] }
   }
 
   var moves = List.filled(colony_size, Move.stayed)
-  for bird in order {
-    if moves[bird] is not :stayed { continue }
-    if find_partner(ground, intents, moves, bird, heading) is some(partner) {
-      ground.trade_places(bird, partner)
-      moves[bird] = :squeezed_past(partner)
-      moves[partner] = :gave_way(bird)
-    } else if intents[bird].action.walks {
-      moves[bird] = walk(edit ground, intents, bird, heading)
-    }
+  spec var crowds: [Crowd] = [Crowd { spots: ground.spots, moves }]
+  for at, bird in order {
+    invariant (History { crowds }).is_fair(old ground.spots, intents, heading, order[..at])
+    invariant crowds.last() == Crowd { spots: ground.spots, moves }
+
+    take_go(edit ground, edit moves, intents, heading, bird)
+    spec crowds += [Crowd { spots: ground.spots, moves }]
   }
 
   moves
+}
+
+fn take_go(
+  edit ground: Ice,
+  edit moves: List<Move>,
+  intents: [Intent],
+  heading: Heading,
+  bird: Bird,
+) {
+  proved require intents.size == colony_size and moves.size == colony_size
+  claim fair_play.is_a_go(
+    Crowd { spots: old ground.spots, moves: old moves },
+    Crowd { spots: ground.spots, moves },
+    intents,
+    heading,
+    bird,
+  )
+
+  if moves[bird] is not :stayed { return }
+  if find_partner(ground, intents, moves, bird, heading) is some(partner) {
+    ground.trade_places(bird, partner)
+    moves[bird] = :squeezed_past(partner)
+    moves[partner] = :gave_way(bird)
+  } else if intents[bird].action.walks {
+    moves[bird] = walk(edit ground, intents, bird, heading)
+  }
 }
 
 fn find_partner(
@@ -61,6 +95,8 @@ fn find_partner(
   bird: Bird,
   heading: Heading,
 ) -> Bird? {
+  proved require intents.size == colony_size and moves.size == colony_size
+  claim result == fair_play.partner(Crowd { spots: ground.spots, moves }, intents, heading, bird)
   claim if result is some(partner) {
     intents[bird].action.squeezes and intents[partner].action == :make_room
   }
@@ -81,6 +117,8 @@ fn find_partner(
 
 // The bird feels its way along the edge, and stops at the first spot that's snugger than its own.
 fn walk(edit ground: Ice, intents: [Intent], bird: Bird, heading: Heading) -> Move {
+  proved require intents.size == colony_size
+  claim fair_play.is_its_walk(old ground.spots, intents, heading, bird, result, ground.spots[bird])
   claim result.is_part_of(intents[bird].action)
   claim every other: Bird {
     (other == bird and result is :walked(_)) or ground.spots[other] == old ground.spots[other]
@@ -90,7 +128,12 @@ fn walk(edit ground: Ice, intents: [Intent], bird: Bird, heading: Heading) -> Mo
   at_home = touch_at(ground, intents, spot, bird)
   var step: Step = footwork.first_step(intents[bird].action, heading, at_home) else return :stayed
   to_beat = footwork.snugness(at_home, heading)
-  for _ in 0..longest_walk {
+  spec route = fair_play.walk_on(ground.spots, intents, heading, bird, [], step)
+  for taken in 0..longest_walk {
+    invariant path.size == taken and spot == (path.last() else ground.spots[bird])
+    invariant step.hugs_the_edge(fair_play.touch_around(ground.spots, intents, bird, spot))
+    invariant route == fair_play.walk_on(ground.spots, intents, heading, bird, path, step)
+
     spot = spot.beside(step.side)
 
     // Only its own spot can be taken, when it has gone all the way around a hole.
@@ -109,6 +152,9 @@ fn walk(edit ground: Ice, intents: [Intent], bird: Bird, heading: Heading) -> Mo
 }
 
 fn touch_at(ground: Ice, intents: [Intent], spot: Spot, walker: Bird) -> Touch {
+  proved require intents.size == colony_size
+  claim result == fair_play.touch_around(ground.spots, intents, walker, spot)
+
   var touch: Touch = [none; 6]
   for side in 0..6 {
     other = ground.occupant(spot.beside(side)) else continue

@@ -53,6 +53,14 @@ test "a bird on the front walks downwind, and one in the lee finds nothing bette
   expect ground.spots[front].column * 2 + ground.spots[front].row > -18
 }
 
+test "a walker that's offered room downwind takes that, and not the edge" {
+  var ground = Ice(), intents = all_standing()
+  (front, behind) = (bird_at(ground, -9, 0), bird_at(ground, -8, 0))
+  intents[front].action = :walk_downwind
+  intents[behind].action = :make_room
+  expect carry_out(edit ground, intents, 0, everyone)[front] == :squeezed_past(behind)
+}
+
 test "whatever birds try, they move step by step and stay in one huddle" (
   mix: [Intent; 7],
   headings: [Heading; 3],
