@@ -11,8 +11,11 @@ import ./wind { Heading }
 // Where each bird stands partway through a turn, and what it has done so far.
 pub spec data Crowd { spots: [Spot], moves: [Move] }
 
+// Every bird is there, on a spot of its own.
 pub spec fn Crowd.is_whole(self) -> Bool {
-  @spots.size == colony_size and @moves.size == colony_size
+  @spots.size == colony_size
+    and @moves.size == colony_size
+    and every bird: Bird { ice.bird_on(@spots, @spots[bird]) == bird }
 }
 
 // `end` is what comes of giving each bird in `order` its go, and of nothing else.
@@ -39,6 +42,7 @@ pub spec fn History.is_fair(
   order: [Bird],
 ) -> Bool {
   @crowds.size == order.size + 1
+    and @crowds[0].is_whole()
     and @crowds[0].spots == start
     and every move in @crowds[0].moves { move is :stayed }
     and every at, bird in order {
@@ -57,7 +61,8 @@ pub spec fn is_a_go(
   if not (start.is_whole() and end.is_whole() and intents.size == colony_size) { return false }
   if start.moves[bird] is not :stayed { return end == start }
   if partner(start, intents, heading, bird) is some(other) {
-    return end.moves[bird] == :squeezed_past(other)
+    return start.spots[bird].touches(start.spots[other])
+      and end.moves[bird] == :squeezed_past(other)
       and end.spots[bird] == start.spots[other]
       and end.moves[other] == :gave_way(bird)
       and end.spots[other] == start.spots[bird]
@@ -80,6 +85,9 @@ spec fn only_changes(start: Crowd, end: Crowd, a: Bird, b: Bird) -> Bool {
 
 pub spec fn partner(crowd: Crowd, intents: [Intent], heading: Heading, bird: Bird) -> Bird? {
   require crowd.is_whole() and intents.size == colony_size
+  claim if result is some(other) {
+    intents[other].action == :make_room and crowd.moves[other] is :stayed
+  }
 
   (own, spot) = (intents[bird], crowd.spots[bird])
   side = try footwork.side_to_squeeze(
@@ -135,7 +143,11 @@ pub spec fn is_its_walk(
   ) else return move is :stayed and to == home
   route =
     walk_on(spots, intents, heading, bird, [], step) else return move is :turned_back and to == home
-  move is :walked(path) and path == route and path.last() == to
+  move is :walked(path)
+    and path == route
+    and path.size <= 20
+    and home.leads_along(path)
+    and path.last() == to
 }
 
 // The whole route of a walker that has come by `path` and now takes `step`, or none if it turns

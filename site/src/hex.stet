@@ -7,6 +7,8 @@ pub data Spot { column: Int, row: Int }
 pub type Side = Int where 0 <= it < 6
 
 pub fn Spot.beside(self, side: Side) -> Spot {
+  claim @touches(result)
+
   match side {
     0 => Spot { column: @column + 1, row: @row }
     1 => Spot { column: @column, row: @row + 1 }
@@ -14,6 +16,18 @@ pub fn Spot.beside(self, side: Side) -> Spot {
     3 => Spot { column: @column - 1, row: @row }
     4 => Spot { column: @column, row: @row - 1 }
     5 => Spot { column: @column + 1, row: @row - 1 }
+  }
+}
+
+// This is worked out apart from `beside`, so that each checks the other.
+pub spec fn Spot.touches(self, other: Spot) -> Bool {
+  (across, down) = (other.column - @column, other.row - @row)
+  across.abs() + down.abs() + (across + down).abs() == 2
+}
+
+pub spec fn Spot.leads_along(self, path: [Spot]) -> Bool {
+  every at, spot in path {
+    (if at == 0 { self } else { path[at - 1] }).touches(spot)
   }
 }
 

@@ -98,7 +98,9 @@ fn find_partner(
   proved require intents.size == colony_size and moves.size == colony_size
   claim result == fair_play.partner(Crowd { spots: ground.spots, moves }, intents, heading, bird)
   claim if result is some(partner) {
-    intents[bird].action.squeezes and intents[partner].action == :make_room
+    intents[bird].action.squeezes
+      and intents[partner].action == :make_room
+      and ground.spots[bird].touches(ground.spots[partner])
   }
 
   (intent, spot) = (intents[bird], ground.spots[bird])
@@ -131,6 +133,7 @@ fn walk(edit ground: Ice, intents: [Intent], bird: Bird, heading: Heading) -> Mo
   spec route = fair_play.walk_on(ground.spots, intents, heading, bird, [], step)
   for taken in 0..longest_walk {
     invariant path.size == taken and spot == (path.last() else ground.spots[bird])
+    invariant ground.spots[bird].leads_along(path)
     invariant step.hugs_the_edge(fair_play.touch_around(ground.spots, intents, bird, spot))
     invariant route == fair_play.walk_on(ground.spots, intents, heading, bird, path, step)
 
