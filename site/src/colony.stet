@@ -5,6 +5,7 @@ import ./manners { Rule }
 import ./senses { Senses, Touch }
 import ./shuffle { Intent, Move }
 import ./storms { Turn }
+import ./true_record
 import ./warmth { Body, Warmth }
 import ./wind { Wind }
 
@@ -39,8 +40,22 @@ pub fn Colony.new(gale: Wind) -> Colony {
   colony
 }
 
+pub spec fn Colony.is_as_left_by(self, frame: Frame) -> Bool {
+  every bird: Bird {
+    @ground.spots[bird] == frame.entries[bird].spot
+      and @bodies[bird].warmth == frame.entries[bird].warmth
+      and @bodies[bird] == true_record.weathered(frame, bird)
+  }
+}
+
 pub fn Colony.take_turn(edit self, rules: [Rule], gale: Wind, turn: Turn) -> Frame {
   claim follows(result, rules)
+  claim true_record.is_fair(result, rules)
+  claim result.gale == gale and true_record.is_truly_felt(result)
+  claim @is_as_left_by(result)
+  claim every last: Frame {
+    if (old self).is_as_left_by(last) { true_record.carries_on(last, result) }
+  }
 
   // Whatever its neighbors do, a bird that means to stand still keeps its spot.
   claim every entry in result.entries {
@@ -70,13 +85,23 @@ pub fn Colony.take_turn(edit self, rules: [Rule], gale: Wind, turn: Turn) -> Fra
     warmth: @bodies[bird].warmth,
   })
 
-  Frame { gale, entries }
+  frame = Frame { gale, entries }
+  prove true_record.starts(frame) == old @ground.spots
+  prove true_record.bodies(frame) == old @bodies
+  prove true_record.intents(frame, rules) == intents
+  prove true_record.end(frame).spots == @ground.spots
+  prove true_record.end(frame).moves == moves
+  frame
 }
 
 fn Colony.senses(self, bird: Bird, gale: Wind) -> Senses {
   claim result.warmth == @bodies[bird].warmth
   claim result.wind == Wind { heading: gale.heading, speed: @bodies[bird].draft }
   claim every side: Side { result.touch[side] == @neighbors(bird)[side]?.warmth }
+  claim every side: Side {
+    result.touch[side]
+      == true_record.body_on(@ground.spots, @bodies, @ground.spots[bird].beside(side))?.warmth
+  }
 
   var touch: Touch = [none; 6]
   for side, neighbor in @neighbors(bird) { touch[side] = neighbor?.warmth }
@@ -86,6 +111,7 @@ fn Colony.senses(self, bird: Bird, gale: Wind) -> Senses {
 }
 
 fn Colony.neighbors(self, bird: Bird) -> [Body?; 6] {
+  claim result == true_record.bodies_around(@ground.spots, @bodies, @ground.spots[bird])
   claim every side: Side {
     result[side] == @ground.occupant(@ground.spots[bird].beside(side)).map(other => @bodies[other])
   }
@@ -102,5 +128,15 @@ fn Colony.neighbors(self, bird: Bird) -> [Body?; 6] {
 // A different bird goes first each turn. The stride shares no factor with the colony's size, so
 // every bird comes up once.
 fn order_of_moves(turn: Turn) -> List<Bird> {
-  List.filled_by(colony_size, place => (place + turn * 71) * 113 % colony_size)
+  claim result.size == colony_size
+  claim every bird: Bird { result.has(bird) }
+
+  order: List<Bird> = List.filled_by(colony_size, place => (place + turn * 71) * 113 % colony_size)
+
+  // Multiplying by 77 undoes the stride, since 77 * 113 is one more than a multiple of 300.
+  prove every bird: Bird { order.has(bird) } by {
+    prove order[(bird * 77 - turn * 71).floor_mod(colony_size)] == bird
+  }
+
+  order
 }

@@ -3,6 +3,7 @@ import ./colony { Colony, Entry, Frame }
 import ./ice { Bird, colony_size }
 import ./manners { Rule }
 import ./storms { Storm, turns_in_a_night }
+import ./true_record
 import ./warmth
 
 pub type Night {
@@ -14,6 +15,15 @@ pub type Night {
 }
   claim @frames.size == turns_in_a_night and @totals.size == colony_size
   claim every frame in @frames { colony.follows(frame, @rules) }
+  claim every frame in @frames { true_record.is_fair(frame, @rules) }
+  claim every frame in @frames { true_record.is_truly_felt(frame) }
+  claim every turn, frame in @frames { frame.gale == @storm.wind(turn) }
+  claim every turn in 1..@frames.size { true_record.carries_on(@frames[turn - 1], @frames[turn]) }
+  claim every frame in @frames {
+    every bird: Bird {
+      frame.entries[bird].warmth == true_record.weathered(frame, bird).warmth
+    }
+  }
   claim every bird: Bird { @totals[bird] == total_comfort(@frames, bird) }
   claim every bird: Bird { @totals[@coldest] <= @totals[bird] }
   // A tie goes to the bird with the lowest number.
@@ -27,7 +37,12 @@ pub fn Night.new(storm: Storm, rules: [Rule]) -> Night {
   claim result.storm == storm and result.rules == rules
 
   var birds = Colony(storm.wind(0)), frames = List<Frame>()
-  for turn in 0..turns_in_a_night { frames.push(birds.take_turn(rules, storm.wind(turn), turn)) }
+  for turn in 0..turns_in_a_night {
+    invariant if frames.last() is some(last) { birds.is_as_left_by(last) }
+    invariant every at in 1..frames.size { true_record.carries_on(frames[at - 1], frames[at]) }
+
+    frames.push(birds.take_turn(rules, storm.wind(turn), turn))
+  }
 
   totals = List.filled_by(colony_size, bird => total_comfort(frames, bird))
   var coldest: Bird = 0
