@@ -2,6 +2,7 @@
 import ./hex { Side, Spot }
 import ./ice { Bird, Ice, colony_size }
 import ./manners { Rule }
+import ./one_piece
 import ./senses { Senses, Touch }
 import ./shuffle { Intent, Move }
 import ./storms { Turn }
@@ -18,6 +19,7 @@ pub type Frame { pub readonly gale: Wind, pub readonly entries: List<Entry> }
   claim every a: Bird {
     every b: Bird { a == b or @entries[a].spot != @entries[b].spot }
   }
+  claim one_piece.holds(@entries.map(entry => entry.spot))
 
 pub spec fn follows(frame: Frame, rules: [Rule]) -> Bool {
   every entry in frame.entries {
@@ -28,6 +30,7 @@ pub spec fn follows(frame: Frame, rules: [Rule]) -> Bool {
 
 pub type Colony { ground: Ice, bodies: List<Body> }
   claim @bodies.size == colony_size
+  claim one_piece.holds(@ground.spots)
 
 const turns_before_dusk = 12
 
@@ -85,6 +88,7 @@ pub fn Colony.take_turn(edit self, rules: [Rule], gale: Wind, turn: Turn) -> Fra
     warmth: @bodies[bird].warmth,
   })
 
+  prove entries.map(entry => entry.spot) == @ground.spots
   frame = Frame { gale, entries }
   prove true_record.starts(frame) == old @ground.spots
   prove true_record.bodies(frame) == old @bodies

@@ -7,7 +7,7 @@ pub data Spot { column: Int, row: Int }
 pub type Side = Int where 0 <= it < 6
 
 pub fn Spot.beside(self, side: Side) -> Spot {
-  claim @touches(result)
+  claim @touches(result) and @side_of(result) == side
 
   match side {
     0 => Spot { column: @column + 1, row: @row }
@@ -23,6 +23,20 @@ pub fn Spot.beside(self, side: Side) -> Spot {
 pub spec fn Spot.touches(self, other: Spot) -> Bool {
   (across, down) = (other.column - @column, other.row - @row)
   across.abs() + down.abs() + (across + down).abs() == 2
+}
+
+pub spec fn Spot.side_of(self, other: Spot) -> Side? {
+  claim (result is not none) == @touches(other)
+
+  match (other.column - @column, other.row - @row) {
+    (1, 0) => 0
+    (0, 1) => 1
+    (-1, 1) => 2
+    (-1, 0) => 3
+    (0, -1) => 4
+    (1, -1) => 5
+    else => none
+  }
 }
 
 pub spec fn Spot.leads_along(self, path: [Spot]) -> Bool {

@@ -1,5 +1,6 @@
 // Who stands where. Only this file can move a bird.
 import ./hex { Spot }
+import ./one_piece
 
 pub const colony_size = 300
 
@@ -16,17 +17,23 @@ pub type Ice { pub readonly spots: List<Spot>, occupants: Map<Spot, Bird> }
 
 // The colony starts in one round huddle.
 pub fn Ice.new() -> Ice {
+  claim one_piece.holds(result.spots)
+
   nearest = hex.spots_outward(12)
   var spots = List<Spot>(), occupants = Map<Spot, Bird>()
   for bird in 0..colony_size {
     invariant every taken, placed in occupants { placed < bird and spots[placed] == taken }
+    invariant one_piece.grows_outward(spots)
 
     spot = nearest[bird]
     if occupants.has(spot) { panic("a starting spot is listed twice") }
+    is_joined = bird == 0 or any side in 0..6 { occupants.has(spot.beside(side)) }
+    if not is_joined { panic("a starting spot touches none before it") }
     spots.push(spot)
     occupants[spot] = bird
   }
 
+  proof one_piece.holds_at_first(spots)
   Ice { spots, occupants }
 }
 

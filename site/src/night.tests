@@ -1,3 +1,5 @@
+import ./hex { Spot }
+
 const walk = Rule { feeling: :chilled, place: :anywhere, action: :walk_downwind }
 const share = Rule { feeling: :too_warm, place: :anywhere, action: :make_room }
 
@@ -45,4 +47,40 @@ test "a rule's uses leave out the turns that an earlier rule took" {
   night = Night(:turncoat, [Rule { ..walk, feeling: :freezing }, walk, walk])
   felt = night.frames.flat_map(frame => frame.entries.map(entry => entry.felt.warmth))
   expect night.uses() == [felt.count(own => own < 3000), felt.count(own => 3000 <= own < 6000), 0]
+}
+
+// A plain flood fill, which shares nothing with the proof's fences.
+fn birds_cut_off(frame: Frame) -> Int {
+  var unreached = Set.of(frame.entries[1..].map(entry => entry.spot))
+  var waiting: List<Spot> = [frame.entries[0].spot]
+  while waiting.pop() is some(spot) {
+    for side in 0..6 {
+      if unreached.swap_remove(spot.beside(side)) { waiting.push(spot.beside(side)) }
+    }
+  }
+
+  unreached.size
+}
+
+fn is_in_a_tail(entry: Entry) -> Bool {
+  sides = [0, 1, 2, 3, 4, 5].filter(side => entry.felt.touch[side] is not none)
+  sides is [a, b] and 2 <= b - a <= 4
+}
+
+test "the huddle stays in one piece, even when it's drawn out into tails one bird wide" {
+  night = Night(:white_howl, [Rule { ..walk, feeling: :anything }])
+  expect night.frames[179].entries.count(is_in_a_tail) >= 20
+  for frame in night.frames { expect birds_cut_off(frame) == 0 }
+}
+
+test "the huddle stays in one piece all night, with any kind of walk in any storm" {
+  roam = Rule {
+    feeling: :anything,
+    place: :anywhere,
+    action: each(:walk_downwind, :walk_upwind, :circle),
+  }
+
+  for frame in Night(Storm.all[each(0..4)], [share, roam]).frames {
+    expect birds_cut_off(frame) == 0
+  }
 }

@@ -4,6 +4,7 @@ import ./footwork { Step }
 import ./hex { Spot }
 import ./ice { Bird, Ice, colony_size }
 import ./manners { Action }
+import ./one_piece
 import ./senses { Touch }
 import ./warmth { Warmth }
 import ./wind { Heading }
@@ -44,6 +45,9 @@ pub fn carry_out(
     order,
   )
 
+  // Nobody is cut off.
+  claim if one_piece.holds(old ground.spots) { one_piece.holds(ground.spots) }
+
   // Nobody is shoved.
   claim every bird: Bird {
     if result[bird] is :stayed { ground.spots[bird] == old ground.spots[bird] }
@@ -70,6 +74,7 @@ fn take_go(
   bird: Bird,
 ) {
   proved require intents.size == colony_size and moves.size == colony_size
+  claim if one_piece.holds(old ground.spots) { one_piece.holds(ground.spots) }
   claim fair_play.is_a_go(
     Crowd { spots: old ground.spots, moves: old moves },
     Crowd { spots: ground.spots, moves },
@@ -81,6 +86,7 @@ fn take_go(
   if moves[bird] is not :stayed { return }
   if find_partner(ground, intents, moves, bird, heading) is some(partner) {
     ground.trade_places(bird, partner)
+    proof one_piece.holds_after_a_swap(old ground.spots, ground.spots, bird, partner)
     moves[bird] = :squeezed_past(partner)
     moves[partner] = :gave_way(bird)
   } else if intents[bird].action.walks {
@@ -120,6 +126,7 @@ fn find_partner(
 // The bird feels its way along the edge, and stops at the first spot that's snugger than its own.
 fn walk(edit ground: Ice, intents: [Intent], bird: Bird, heading: Heading) -> Move {
   proved require intents.size == colony_size
+  claim if one_piece.holds(old ground.spots) { one_piece.holds(ground.spots) }
   claim fair_play.is_its_walk(old ground.spots, intents, heading, bird, result, ground.spots[bird])
   claim result.is_part_of(intents[bird].action)
   claim every other: Bird {
@@ -143,8 +150,10 @@ fn walk(edit ground: Ice, intents: [Intent], bird: Bird, heading: Heading) -> Mo
     if ground.occupant(spot) is not none { break }
     path.push(spot)
     touch = touch_at(ground, intents, spot, bird)
+    prove touch[hex.turned(step.side, 2 * step.flipper.sixths)] is not none
     if footwork.snugness(touch, heading) > to_beat {
       ground.move(bird, spot)
+      proof one_piece.holds_after_a_walk(old ground.spots, ground.spots, bird, at_home)
       return :walked(path)
     }
 
@@ -157,6 +166,7 @@ fn walk(edit ground: Ice, intents: [Intent], bird: Bird, heading: Heading) -> Mo
 fn touch_at(ground: Ice, intents: [Intent], spot: Spot, walker: Bird) -> Touch {
   proved require intents.size == colony_size
   claim result == fair_play.touch_around(ground.spots, intents, walker, spot)
+  claim one_piece.is_felt(ground.spots, walker, spot, result)
 
   var touch: Touch = [none; 6]
   for side in 0..6 {
