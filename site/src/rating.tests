@@ -4,7 +4,7 @@ import ./night { Night }
 expect [0, 39, 40, 64, 65, 78, 100].map(score => stars(:first_snow, score)) == [0, 0, 1, 1, 2, 3, 3]
 expect next_mark(:first_snow, 40) == 65 and next_mark(:first_snow, 78) is none
 
-// Only a best's score is saved, so moving a mark would give or take stars that were won long ago.
+// A best is saved without stars, so moving a mark would give or take stars that were won long ago.
 test "each storm's stars begin exactly at its marks" {
   (storm, expected) = each(
     (Storm.first_snow, [40, 65, 78]),

@@ -12,6 +12,24 @@ pub Records is Json
 pub fn Records.best(self, storm: Storm) -> Best? { @bests.first_where(best => best.storm == storm) }
 
 pub fn Records.offer(edit self, attempt: Best) {
+  claim @best(attempt.storm)
+    == if (old self).best(attempt.storm) is some(held) and held.score >= attempt.score {
+      held
+    } else {
+      attempt
+    }
+
+  claim every other: Storm {
+    other == attempt.storm or @best(other) == (old self).best(other)
+  }
+
+  // No night can cost the player a score that they've earned.
+  claim every storm: Storm {
+    if (old self).best(storm) is some(held) {
+      @best(storm) is some(now) and now.score >= held.score
+    }
+  }
+
   if @best(attempt.storm) is some(best) and best.score >= attempt.score { return }
   @bests.retain(best => best.storm != attempt.storm)
   @bests.push(attempt)

@@ -10,6 +10,9 @@ pub type Rulebook { pub readonly lines: List<Line>, next_id: Int }
   claim @lines.size <= most_rules
 
 pub fn Rulebook.new(rules: [Rule]) -> Rulebook {
+  // Manners from a link or a saved best are all kept, in their order.
+  claim if rules.size <= 5 { result.rules() == rules }
+
   var book = Rulebook { lines: [], next_id: 0 }
   for rule in rules { book.add(rule) }
 

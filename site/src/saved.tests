@@ -1,5 +1,5 @@
 import test_tabs { css, wait }
-import ./helpers { open_page, run_to_dawn, text, written }
+import ./helpers { choose_storm, open_page, run_to_dawn, text, written }
 
 with test_tabs
 
@@ -39,4 +39,23 @@ test "saved text that can't be read is passed over" {
   tab.store(:local, "huddle.records", "krill")
   tab.reload()
   expect written(tab).size == 2 and tab.count(css(".storms .won")) == 0
+}
+
+test "a best that the first version saved keeps its stars, and its manners earn it again" {
+  set_time_limit(2m)
+  tab = open_page()
+  walk = `{"feeling":"chilled","place":"anywhere","action":"walk_downwind"}`
+  share = `{"feeling":"cozy","place":"anywhere","action":"make_room"}`
+  tab.store(
+    :local,
+    "huddle.records",
+    `{"bests":[{"storm":"turncoat","score":62,"rules":` + "[{walk},{share}]" + `}]}`,
+  )
+  tab.reload()
+  choose_storm(tab, "Turncoat")
+  expect text(tab, ".best b") == "62" and tab.count(css(".storms .won")) == 2
+  expect text(tab, ".best").starts_with("Stars at 35, 55 and 70.")
+  tab.click("Use those manners")
+  run_to_dawn(tab)
+  expect text(tab, ".score b") == "62" and tab.count(css(".verdict .won")) == 2
 }
