@@ -88,6 +88,7 @@ pub fn Colony.take_turn(edit self, rules: [Rule], gale: Wind, turn: Turn) -> Fra
     warmth: @bodies[bird].warmth,
   })
 
+  // The record has all that the turn was worked out from.
   prove entries.map(entry => entry.spot) == @ground.spots
   frame = Frame { gale, entries }
   prove true_record.starts(frame) == old @ground.spots

@@ -83,6 +83,7 @@ spec fn only_changes(start: Crowd, end: Crowd, a: Bird, b: Bird) -> Bool {
   }
 }
 
+// The neighbor that a bird has to swap with, if there is one.
 pub spec fn partner(crowd: Crowd, intents: [Intent], heading: Heading, bird: Bird) -> Bird? {
   require crowd.is_whole() and intents.size == colony_size
   claim if result is some(other) {
@@ -113,6 +114,7 @@ pub spec fn offers_around(crowd: Crowd, intents: [Intent], spot: Spot) -> Touch 
   ]
 }
 
+// The warmth of the bird on this spot, if it's making room and hasn't yet given way.
 pub spec fn offer_on(crowd: Crowd, intents: [Intent], spot: Spot) -> Warmth? {
   require crowd.is_whole() and intents.size == colony_size
 

@@ -23,6 +23,8 @@ pub fn Ice.new() -> Ice {
   var spots = List<Spot>(), occupants = Map<Spot, Bird>()
   for bird in 0..colony_size {
     invariant every taken, placed in occupants { placed < bird and spots[placed] == taken }
+
+    // Each bird joins those that are already placed, so they all end up in one piece.
     invariant one_piece.grows_outward(spots)
 
     spot = nearest[bird]

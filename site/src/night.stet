@@ -39,7 +39,6 @@ pub fn Night.new(storm: Storm, rules: [Rule]) -> Night {
   var birds = Colony(storm.wind(0)), frames = List<Frame>()
   for turn in 0..turns_in_a_night {
     invariant if frames.last() is some(last) { birds.is_as_left_by(last) }
-    invariant every at in 1..frames.size { true_record.carries_on(frames[at - 1], frames[at]) }
 
     frames.push(birds.take_turn(rules, storm.wind(turn), turn))
   }

@@ -150,6 +150,8 @@ fn walk(edit ground: Ice, intents: [Intent], bird: Bird, heading: Heading) -> Mo
     if ground.occupant(spot) is not none { break }
     path.push(spot)
     touch = touch_at(ground, intents, spot, bird)
+
+    // It still touches the bird that it has just stepped past.
     prove touch[hex.turned(step.side, 2 * step.flipper.sixths)] is not none
     if footwork.snugness(touch, heading) > to_beat {
       ground.move(bird, spot)

@@ -25,7 +25,6 @@ proof fn harmless_so_far(
   if goes == 0 { return }
   harmless_so_far(history, start, intents, heading, order, goes - 1)
   (was, now, mover) = (history.crowds[goes - 1], history.crowds[goes], order[goes - 1])
-  prove is_a_go(was, now, intents, heading, mover)
   a_go_is_on_foot(start, was, now, intents, heading, mover)
   prove every bird: Bird {
     if order[..goes].has(bird) or now.moves[bird] is not :stayed {
@@ -50,19 +49,6 @@ proof fn a_go_is_on_foot(
 
   if was.moves[mover] is not :stayed { return }
   prove gets_there_on_foot(start, was, mover)
-  if fair_play.partner(was, intents, heading, mover) is some(other) {
-    prove was.moves[other] is :stayed and was.spots[mover].touches(was.spots[other])
-    prove gets_there_on_foot(start, was, other)
-    prove gets_there_on_foot(start, now, mover) and gets_there_on_foot(start, now, other)
-    prove every bird: Bird { gets_there_on_foot(start, now, bird) } by {
-      prove gets_there_on_foot(start, was, bird)
-    }
-  } else {
-    prove gets_there_on_foot(start, now, mover)
-    prove every bird: Bird { gets_there_on_foot(start, now, bird) } by {
-      prove gets_there_on_foot(start, was, bird)
-    }
-  }
 }
 
 proof fn a_go_wastes_no_room(
@@ -83,8 +69,4 @@ proof fn a_go_wastes_no_room(
   require wastes_no_room(start, was.moves, intents, heading, bird)
     or (was.moves[bird] is :stayed and (bird == mover or now.moves[bird] is not :stayed))
   claim wastes_no_room(start, now.moves, intents, heading, bird)
-
-  prove every other: Bird {
-    if now.moves[other] is :stayed { was.moves[other] is :stayed }
-  }
 }

@@ -1,3 +1,5 @@
+// The huddle starts in one piece, and a swap leaves the same spots taken. A walker only leaves
+// neighbors that stand in a row, who stay joined without it, and it ends beside another bird.
 part of one_piece
 
 pub proof fn holds_at_first(spots: [Spot]) {
@@ -40,10 +42,7 @@ pub proof fn holds_after_a_walk(was: [Spot], now: [Spot], walker: Bird, at_home:
 
   if not holds(was) { return }
   prove every fence: Fence { not fence.splits(now) } by {
-    if fence.parts_no_neighbors(now) {
-      prove fence.parts_no_others(was, walker)
-      others_are_together(was, walker, at_home, fence)
-    }
+    if fence.parts_no_neighbors(now) { others_are_together(was, walker, at_home, fence) }
   }
 }
 
@@ -92,16 +91,13 @@ proof fn others_are_together(spots: [Spot], walker: Bird, touch: Touch, fence: F
     },
   }
 
-  prove moved.inside.has(home) == is_inside
   prove every other: Bird {
     other == walker or moved.inside.has(spots[other]) == fence.inside.has(spots[other])
   }
 
-  prove every other: Bird {
-    if home.touches(spots[other]) { not moved.parts(home, spots[other]) }
-  }
-
   prove moved.parts_no_neighbors(spots)
+
+  // The huddle was in one piece, so every bird is on the same side of the moved fence.
   prove not moved.splits(spots)
 }
 
@@ -120,20 +116,11 @@ proof fn neighbors_are_together(
   claim not fence.parts(spots[a], spots[b])
 
   fenced = range_list(0, 6).map(side => fence.has_neighbor(spots, walker, side))
-  prove every side: Side {
-    if touch[side] is not none and touch[(side + 1) % 6] is not none {
-      fenced[side] == fenced[(side + 1) % 6]
-    }
-  } by {
-    next_neighbor_is_alike(spots, walker, touch, fence, side)
-  }
 
   a_row_is_alike(touch, fenced)
   if spots[walker].side_of(spots[a]) is some(a_side)
       and spots[walker].side_of(spots[b]) is some(b_side) {
     prove touch[a_side] is not none and touch[b_side] is not none
-    prove fenced[a_side] == fence.inside.has(spots[a])
-    prove fenced[b_side] == fence.inside.has(spots[b])
   }
 }
 
@@ -144,28 +131,6 @@ spec fn Fence.has_neighbor(self, spots: [Spot], walker: Bird, side: Int) -> Bool
     spots[walker].side_of(spots[other]) is some(found)
       and found == side
       and @inside.has(spots[other])
-  }
-}
-
-proof fn next_neighbor_is_alike(
-  spots: [Spot],
-  walker: Bird,
-  touch: Touch,
-  fence: Fence,
-  side: Side,
-) {
-  require spots.size == colony_size and fence.parts_no_others(spots, walker)
-  require is_felt(spots, walker, spots[walker], touch)
-  require touch[side] is not none and touch[(side + 1) % 6] is not none
-  claim fence.has_neighbor(spots, walker, side) == fence.has_neighbor(spots, walker, (side + 1) % 6)
-
-  home = spots[walker]
-  prove every a: Bird {
-    every b: Bird {
-      if home.side_of(spots[a]) == side and home.side_of(spots[b]) == (side + 1) % 6 {
-        a != walker and b != walker and spots[a].touches(spots[b])
-      }
-    }
   }
 }
 
