@@ -33,6 +33,11 @@ pub table Action | label: Str           | squeezes: Bool | walks: Bool {
   make_room      | "make room"          | false          | false
 }
 
+// The claims about walking read that column too, so they wouldn't notice a slip in it.
+claim every chosen: Action {
+  chosen.walks == (chosen is :walk_downwind | :walk_upwind | :circle)
+}
+
 pub data Rule { feeling: Feeling, place: Place, action: Action }
 
 pub Feeling is Json
