@@ -20,20 +20,44 @@ The browser keeps your manners and your best scores. Nothing in a night is rando
 
 ## The rules that it keeps
 
-**Each penguin acts on its first matching rule.** It's proved that the rule that's picked is the first that matches, and that in every turn a bird either stays on its spot or makes a kind of move that this rule allows. A bird whose rule says to stand still keeps its spot, whatever its neighbors do. What each condition means, that a bird does move when it can, and where it goes are only tested.
+What's proved holds for every turn of every storm, with any manners.
 
-**It uses only its own warmth, the local wind and touching neighbors.** It's proved that a rule is picked from just the bird's warmth, the wind that reaches it, and the warmth of the birds on the six spots around it. Its steps are chosen in footwork.stet, which is never given the ice. What it's told at each step of a walk, and how much wind gets through the crowd, are only tested.
+**Each penguin acts on its first matching rule.**
+- Proved: the rule that's picked is the first that matches, and each condition means what the page says. Every bird gets one go in a turn. Unless it has already given way, it then swaps if its rule wants a place that's on offer, and takes the best such place. Failing that, if its rule walks and it has one to four neighbors in a row, it sets out the way that the rule says. It stops at the first snugger spot within 20 steps, and comes back if it runs out of steps or comes full circle.
+- Proved too: a bird makes no other kind of move, and one whose rule says to stand still keeps its spot. No bird goes without a swap while a place beside it that it wanted is on offer all turn.
+- Only tested: the warmth at which each feeling begins, how snug a spot feels, which of two equally good ways is taken, that a walker turns as tightly as it can, and who goes first.
 
-**Two birds never occupy one spot.** This is proved after every move, and for the record of every turn. That walks go one step at a time and the huddle stays in one piece is only tested. Birds move one after another but are drawn moving together, so their pictures can cross partway through a turn.
+**It uses only its own warmth, the local wind and touching neighbors.**
+- Proved: a rule is picked from just the bird's warmth, the wind that reaches it, and the warmth of the birds that the record has on the six spots around it. At each step, a walker is told of just the birds around the spot that it has reached. Two birds that swap were touching, and a walk goes one spot at a time. footwork.stet chooses the steps from those facts and the wind's heading, and is never given the ice.
+- Only tested: how much wind gets through the crowd.
 
-**The score comes from the worst-off bird, with none omitted.** It's proved that the score is one bird's comfort, averaged over all 180 turns and rounded down, and that none of the 300 had less. It's also proved that being colder never gives more comfort, and that the roll call's list has every bird, in order of comfort.
+**Two birds never occupy one spot, and the huddle stays in one piece.**
+- Proved: every move keeps both true, and both are true of the record of every turn. A walk counts as one move.
+- Checked at run time: that they're true of the round huddle that a night starts from.
+- Birds move one after another but are drawn moving together, so their pictures can cross partway through a turn.
 
-It's proved too that when one manner is said to hide another, it fits whenever the other does. How heat is gained and lost, the stories, the hints, saving, links and all that's drawn are only tested. A test wins three stars in each storm.
+**The score comes from the worst-off bird, with none omitted.**
+- Proved: the score is one bird's comfort, averaged over all 180 turns and rounded down, and none of the 300 had less. Being colder never gives more comfort. The roll call's list has every bird, in order of comfort, and begins with the bird that the night names as coldest, even in a tie.
+- Only tested: how much comfort a chilled bird has, and that the page tells that coldest bird's story.
+
+**A night is one unbroken record.**
+- Proved: each turn has the storm's wind, and starts with the spots, warmth and drafts that the last one left. A bird's new warmth and draft are worked out from that wind, its own warmth, whether it moved, and the birds that the record has around it.
+- Only tested: the colony at dusk, and the sums by which heat is gained and lost.
+
+**A link or a saved best always plays the same night, for the same stars.**
+- Only tested: every hour of every storm, every star's mark, and six whole nights down to each bird's last step (link.tests). Two of those are scored in Chromium too, and three stars are won in each storm. Links and saves carry no version, so changing these figures changes what players already have.
+- Proved: a best is only replaced by a higher score in the same storm, and up to five manners that are loaded into the editor are all kept, in order. Reading and writing links and saves is only tested.
+
+It's proved too that when one manner is said to hide another, it fits whenever the other does. The stories, the hints and all that's drawn are only tested.
+
+The proofs say nothing of a call that panics, and it isn't proved that none does. `stet prove` lists as assumed that looking at the spots beside a bird returns, which it would only fail to do some 2^63 spots from the start.
 
 ## What the brief left open
 
 - A bird that no manner fits stands still.
 - Comfort runs from 0 to 100, and being too warm neither adds to it nor takes from it. So the coldest bird and the worst-off bird are the same one: the one that lost most comfort to the cold. No bird dies or drops out.
+- Birds are compared before their comfort is rounded, and an exact tie for coldest goes to the one with the lowest number.
+- A bird feels a new wind's heading at once, and its speed from the next turn.
 - A turn is four minutes, in which a walker can feel its way up to 20 steps along the edge. It remembers how its own spot felt, and comes back if it finds none snugger. That costs heat, but isn't drawn. With one step to a turn, walkers jammed or scattered, and walking downwind hardly ever helped.
 - The ice has no edges. The huddle marches, and the camera follows it.
 
@@ -44,6 +68,7 @@ It's all in site/src, with tests beside it.
 | Part | Files |
 |-|-|
 | The simulation, from the ground up | hex, ice, wind, storms, warmth, senses, manners, footwork, shuffle, colony, night |
+| What the simulation is proved to match, which is never run | fair_play, no_harm, one_piece, true_record, and their lemmas in proofs/ |
 | Other plain functions | rulebook, rating, records, names, story, advice, link |
 | The picture | point, scene, heat, paint_birds, paint_weather |
 | The page's state | draft, blizzard, saved |
