@@ -1,4 +1,4 @@
-import test_tabs
+import test_tabs { wait }
 import ./helpers { choose_storm, open_page, run_to_dawn, text, written }
 
 with test_tabs
@@ -20,6 +20,17 @@ test "a link is opened once, so a reload keeps later edits" {
   tab.type("Manner 1: place", "on the edge")
   tab.reload()
   expect written(tab) == ["cozy on_edge circle"]
+}
+
+test "looking at a friend's link doesn't cost the player their own manners" {
+  set_time_limit(2m)
+  tab = open_page()
+  tab.click("Remove manner 1")
+  tab.visit("/#white_howl/cozy-inside-circle")
+  wait(11s)
+  expect written(tab) == ["cozy inside circle"]
+  tab.close()
+  expect written(open_page()) == ["too_warm anywhere make_room"]
 }
 
 test "a link that was cut short changes nothing, and says so" {
