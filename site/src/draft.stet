@@ -7,6 +7,9 @@ import ./saved
 pub var book = Rulebook(saved.last_draft)
 pub live rules = @book.rules()
 
+// Manners from a link or a best are only borrowed. The player's own stay saved until an edit.
+pub var is_borrowed = false
+
 // A new manner changes nothing until it's filled in.
 pub fn add() {
   @book.add(Rule { feeling: :anything, place: :anywhere, action: :stand_still })
@@ -28,23 +31,19 @@ pub fn move(id: Int, to: Size) {
   after_edit()
 }
 
-// Any offer to undo is withdrawn, since taking it would now lose this edit too.
 fn after_edit() {
-  adopt.stop()
+  @is_borrowed = false
   saved.keep_draft(@rules)
 }
 
-// Replaces the whole list, and offers to put the old one back.
-pub action adopt(others: List<Rule>, notice: Text) {
-  restart if running
-
-  before = copy @rules
-  if others == before { return }
-  start_from(others)
-  if await toasts.show_with_button(notice, "Undo") { start_from(before) }
-}
-
-fn start_from(others: [Rule]) {
+pub fn borrow(others: [Rule], notice: Str) {
+  if others == @rules { return }
   @book = Rulebook(others)
-  saved.keep_draft(@rules)
+  @is_borrowed = others != saved.last_draft
+  toasts.show(notice)
+}
+
+pub fn show_own() {
+  @book = Rulebook(saved.last_draft)
+  @is_borrowed = false
 }

@@ -25,7 +25,9 @@ h2, p { margin: 0; }
 
 .add { border: 1px dashed var(--border); }
 .run { height: 2.9rem; margin-top: 0.3rem; font-size: 1rem; font-weight: 600; }
-.stale { color: var(--primary); font-size: 0.82rem; text-align: center; }
+.stale, .borrowed { color: var(--primary); font-size: 0.82rem; }
+.stale { text-align: center; }
+.borrowed button { font-size: inherit; text-decoration: underline; }
 
 /* A phone gives the fields the row's whole width, with the rest on a line above them. */
 @media (max-width: 460px) {

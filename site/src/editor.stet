@@ -23,6 +23,12 @@ pub view Editor() {
   <section tabindex="-1">
     <h2>"Write the manners"</h2>
     <p class="lead">"Each bird follows the first one that fits. If none does, it stands still."</p>
+    if draft.is_borrowed {
+      <p class="borrowed">
+        "These are borrowed. Editing them replaces your own. "
+        <button class="link" on.click={draft.show_own()}>"Undo"</button>
+      </p>
+    }
     if draft.rules.is_empty() {
       <p class="bare">
         "No manners at all. Run it, and see what happens to the birds on the edge."

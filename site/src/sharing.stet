@@ -28,7 +28,7 @@ task open_link {
   if router.fragment().is_empty() { return }
   if link.decode(router.fragment()) is some((storm, rules)) {
     blizzard.choose(storm)
-    draft.adopt(rules, "Shared manners loaded.")
+    draft.borrow(rules, "Shared manners loaded.")
   } else {
     toasts.show("That link is damaged, so your own manners are still here.", kind: :warning)
   }

@@ -33,6 +33,20 @@ test "looking at a friend's link doesn't cost the player their own manners" {
   expect written(open_page()) == ["too_warm anywhere make_room"]
 }
 
+test "Undo brings back the player's own manners, however long after and however many links" {
+  set_time_limit(2m)
+  tab = open_page()
+  tab.click("Remove manner 1")
+  for rule in ["cozy-inside-circle", "cozy-inside-push_in", "cozy-inside-push_in"] {
+    tab.visit("/#carousel/{rule}")
+  }
+
+  wait(11s)
+  expect text(tab, ".borrowed") == "These are borrowed. Editing them replaces your own. Undo"
+  tab.click("Undo")
+  expect written(tab) == ["too_warm anywhere make_room"] and text(tab, ".borrowed") == ""
+}
+
 test "a link that was cut short changes nothing, and says so" {
   set_time_limit(2m)
   tab = open_page("/#white_howl/cozy-ins")

@@ -38,7 +38,7 @@ view BestScore() {
       <b>"{best.score}"</b>
       ". "
       if best.rules != draft.rules {
-        <button class="link" on.click={draft.adopt(best.rules, "Your best manners are back.")}>
+        <button class="link" on.click={draft.borrow(best.rules, "Your best manners are back.")}>
           "Use those manners"
         </button>
       }
