@@ -1,12 +1,11 @@
+import random
 import test_tabs { BrowserTab, wait }
 import ./helpers { open_page, written }
-import ./manners { Place }
 
 with test_tabs
 
-type Edit = add | remove | rewrite(Place)
+type Edit = add | remove | rewrite
 type Look = open_link | open_bare_link | use_best | undo | linger | reload
-type Deed = change(Edit) | look(Look)
 
 const best = `{"bests":[{"storm":"first_snow","score":0,"rules":[]}]}`
 
@@ -14,8 +13,8 @@ const best = `{"bests":[{"storm":"first_snow","score":0,"rules":[]}]}`
 fn make(tab: BrowserTab, change: Edit) {
   size = written(tab).size
   match change {
-    :rewrite(place) if size > 0 and tab.value("Manner {size}: place") != place.name =>
-      tab.type("Manner {size}: place", place.label)
+    :rewrite if size > 0 and tab.value("Manner {size}: place") != "in_wind" =>
+      tab.type("Manner {size}: place", "in the wind")
     :remove if size > 0 => tab.click("Remove manner 1")
     else => tab.click(if size == 5 { "Remove manner 5" } else { "Add a manner" })
   }
@@ -32,23 +31,21 @@ fn have(tab: BrowserTab, look: Look) {
   }
 }
 
-test "whatever the player looks at, the next visit has the manners that they last edited" (
-  deeds: [Deed; 6],
-) {
+// Opening the page is slow, so this draws one long session and checks it after every deed.
+test "whatever the player looks at, the next visit has the manners that they last edited" {
   set_time_limit(5m)
   tab = open_page()
   tab.store(:local, "huddle.records", best)
-  var own = written(tab)
-  for deed in deeds {
-    match deed {
-      :look(look) => have(tab, look)
-      :change(change) => {
-        make(tab, change)
-        own = written(tab)
-      }
+  var own = written(tab), kept = tab.stored(:local, "huddle.draft"), dice = random.new(1)
+  for _ in 0..60 {
+    if dice.below(3) == 0 {
+      make(tab, Edit.all[dice.below(Edit.all.size)])
+      (own, kept) = (written(tab), tab.stored(:local, "huddle.draft"))
+    } else {
+      look = Look.all[dice.below(Look.all.size)]
+      have(tab, look)
+      expect tab.stored(:local, "huddle.draft") == kept
+      if look is :undo | :reload { expect written(tab) == own }
     }
   }
-
-  tab.reload()
-  expect written(tab) == own
 }
