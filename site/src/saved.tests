@@ -24,6 +24,16 @@ test "a best score outlasts a worse run and a reload, and its manners can be bro
   expect not tab.is_visible("Undo")
 }
 
+test "an edit in one tab doesn't erase what was written in another" {
+  set_time_limit(2m)
+  (first, second) = (open_page(), open_page())
+  first.click("Add a manner")
+  first.type("Manner 3: action", "circle the huddle")
+  second.click("Remove manner 1")
+  first.reload()
+  expect written(first) == ["too_warm anywhere make_room", "anything anywhere circle"]
+}
+
 test "a night that's left before dawn sets no record" {
   set_time_limit(2m)
   tab = open_page()
