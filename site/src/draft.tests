@@ -32,12 +32,13 @@ fn have(tab: BrowserTab, look: Look) {
 }
 
 // Opening the page is slow, so this draws one long session and checks it after every deed.
-test "whatever the player looks at, the next visit has the manners that they last edited" {
+test "whatever the player looks at, and in whichever tab, their last edit is what's kept" {
   set_time_limit(5m)
-  tab = open_page()
-  tab.store(:local, "huddle.records", best)
-  var own = written(tab), kept = tab.stored(:local, "huddle.draft"), dice = random.new(1)
+  tabs = [open_page(), open_page()]
+  tabs[0].store(:local, "huddle.records", best)
+  var own = written(tabs[0]), kept = tabs[0].stored(:local, "huddle.draft"), dice = random.new(1)
   for _ in 0..60 {
+    tab = tabs[dice.below(2)]
     if dice.below(3) == 0 {
       make(tab, Edit.all[dice.below(Edit.all.size)])
       (own, kept) = (written(tab), tab.stored(:local, "huddle.draft"))
@@ -47,5 +48,8 @@ test "whatever the player looks at, the next visit has the manners that they las
       expect tab.stored(:local, "huddle.draft") == kept
       if look is :undo | :reload { expect written(tab) == own }
     }
+
+    // A tab that showed anything else with no warning would save it at the next edit.
+    for either in tabs { expect either.is_visible("Undo") or written(either) == own }
   }
 }
