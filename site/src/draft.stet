@@ -47,3 +47,10 @@ pub fn show_own() {
   @book = Rulebook(saved.last_draft)
   @is_borrowed = false
 }
+
+// An edit saves the whole list, so it has to start from the newest one.
+task follow_other_tabs {
+  restart on saved.last_draft
+
+  if not @is_borrowed and @rules != saved.last_draft { show_own() }
+}

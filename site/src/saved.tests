@@ -34,6 +34,36 @@ test "an edit in one tab doesn't erase what was written in another" {
   expect written(first) == ["too_warm anywhere make_room", "anything anywhere circle"]
 }
 
+test "a tab that slept through another's edit catches up when it's shown" {
+  set_time_limit(2m)
+  tab = open_page()
+  tab.hide()
+  tab.store(:local, "huddle.draft", "[]", is_heard: false)
+  tab.show()
+  tab.click("Add a manner")
+  expect written(tab) == ["anything anywhere stand_still"]
+}
+
+test "a friend's manners stay on show while the player edits their own in another tab" {
+  set_time_limit(2m)
+  (own, friends) = (open_page(), open_page("/#carousel/cozy-inside-circle"))
+  own.click("Remove manner 1")
+  expect written(friends) == ["cozy inside circle"]
+  friends.click("Undo")
+  expect written(friends) == ["too_warm anywhere make_room"] and written(own) == written(friends)
+}
+
+test "edits that can't be saved stay in the editor, and the player is told" {
+  set_time_limit(2m)
+  tab = open_page()
+  tab.set_storage_full(true)
+  tab.click("Remove manner 1")
+  tab.hide()
+  tab.show()
+  expect written(tab) == ["too_warm anywhere make_room"]
+  expect tab.is_visible("Your changes couldn't be saved on this device.")
+}
+
 test "a night that's left before dawn sets no record" {
   set_time_limit(2m)
   tab = open_page()
