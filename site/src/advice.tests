@@ -15,3 +15,10 @@ expect hint_for("white_howl/chilled-anywhere-walk_downwind/cozy-anywhere-make_ro
 expect hint_for("first_snow/chilled-anywhere-push_in/cozy-anywhere-make_room") == :no_walkers
 expect hint_for("first_snow/chilled-anywhere-walk_downwind/cozy-anywhere-make_room") == :close
 expect hint_for("first_snow/cozy-inside-make_room/chilled-by_chilled-walk_downwind") == :mastered
+
+test "walkers that all turn back aren't said to have stood still" {
+  expect hint_for("carousel/freezing-sheltered-walk_upwind") != :nobody_moved
+  expect hint_for(
+    "carousel/anything-by_too_warm-walk_upwind/cozy-inside-make_room/chilled-anywhere-push_in"
+  ) != :no_walkers
+}

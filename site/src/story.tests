@@ -45,6 +45,13 @@ test "an eventful night is told in order" {
   ]
 }
 
+test "a walk isn't called the first if the bird has already been out and back" {
+  spot = Spot { column: 0, row: 0 }
+  in_vain = moment(false, 7000, move: :turned_back)
+  expect told([in_vain, in_vain, moment(false, 7000, move: :walked([spot]))])
+    .has("2 After 2 walks for nothing, Bo finds a snugger spot 1 step away.")
+}
+
 test "a bird that's shut out all night" {
   expect told([moment(false, 0, speed: 60), moment(false, 0, speed: 60)]) == [
     "0 Dusk finds Bo on the windward edge, with nothing to hide behind.",
