@@ -1,4 +1,6 @@
 import ./link
+import ./manners { Rule }
+import ./storms { Storm }
 
 fn hint_for(address: Str) -> Hint {
   (storm, rules) = link.decode(address) else panic("the test's link is wrong")
@@ -21,4 +23,20 @@ test "walkers that all turn back aren't said to have stood still" {
   expect hint_for(
     "carousel/anything-by_too_warm-walk_upwind/cozy-inside-make_room/chilled-anywhere-push_in"
   ) != :no_walkers
+}
+
+test "what a hint says happened is what happened" (storm: Storm, rules: [Rule; 3]) {
+  set_time_limit(5m)
+  record = Night(storm, rules)
+  moves = record.frames.flat_map(frame => frame.entries.map(entry => entry.move))
+  has_swaps = moves.any(move => move is :squeezed_past(_))
+  has_walks = moves.any(move => move is :walked(_) | :turned_back)
+  expect match hint(record) {
+    :mastered => record.score() >= rating.marks(storm)[2]
+    :nobody_moved => moves.all(move => move is :stayed)
+    :no_way_in => not has_swaps
+    :no_walkers => has_swaps and not has_walks
+    :strung_out => has_walks
+    :few_let_in | :close => has_swaps
+  }
 }

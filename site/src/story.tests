@@ -1,6 +1,9 @@
 import ./hex { Spot }
+import ./manners { Rule }
+import ./night { Night }
 import ./senses { Senses, Touch }
 import ./shuffle { Move }
+import ./storms { Storm }
 import ./warmth { Warmth }
 import ./wind { Heading, Speed, Wind }
 
@@ -70,3 +73,21 @@ test "a bird that's warm all night has no low point" {
 }
 
 expect [0, 14, 15, 38].map(duration) == ["0 min", "56 min", "1 h", "2 h 32 min"]
+
+test "every bird's story agrees with its night" (storm: Storm, rules: [Rule; 3]) {
+  set_time_limit(5m)
+  record = Night(storm, rules)
+  for bird in 0..300 {
+    life = record.life(bird)
+    for chapter in chapters("Bo", life) {
+      earlier = life[..chapter.turn]
+      if chapter.text.contains("first walk") {
+        expect earlier.all(entry => entry.move is :stayed | :squeezed_past(_) | :gave_way(_))
+      }
+
+      if chapter.text.contains("first to make room") {
+        expect earlier.all(entry => entry.move is not :squeezed_past(_))
+      }
+    }
+  }
+}
