@@ -19,10 +19,10 @@ expect hint_for("first_snow/chilled-anywhere-walk_downwind/cozy-anywhere-make_ro
 expect hint_for("first_snow/cozy-inside-make_room/chilled-by_chilled-walk_downwind") == :mastered
 
 test "walkers that all turn back aren't said to have stood still" {
-  expect hint_for("carousel/freezing-sheltered-walk_upwind") != :nobody_moved
+  expect hint_for("carousel/freezing-sheltered-walk_upwind") == :all_in_vain
   expect hint_for(
     "carousel/anything-by_too_warm-walk_upwind/cozy-inside-make_room/chilled-anywhere-push_in"
-  ) != :no_walkers
+  ) == :all_in_vain
 }
 
 test "what a hint says happened is what happened" (storm: Storm, rules: [Rule; 3]) {
@@ -34,6 +34,7 @@ test "what a hint says happened is what happened" (storm: Storm, rules: [Rule; 3
   expect match hint(record) {
     :mastered => record.score() >= rating.marks(storm)[2]
     :nobody_moved => moves.all(move => move is :stayed)
+    :all_in_vain => has_walks and moves.all(move => move is not :walked(_))
     :no_way_in => not has_swaps
     :no_walkers => has_swaps and not has_walks
     :strung_out => has_walks

@@ -40,10 +40,12 @@ fn first_walk(name: Str, life: [Entry]) -> Chapter? {
   for turn, entry in life {
     :walked(path) = entry.move else continue
     steps = path.size.with_noun("step", "steps")
-    return Chapter {
-      turn,
-      text: "{name} sets off on a first walk, and finds a snugger spot {steps} away.",
+    opening = match life[..turn].count(earlier => earlier.move is :turned_back) {
+      0 => "{name} sets off on a first walk, and"
+      tries => "After {tries.with_noun("walk", "walks")} for nothing, {name}"
     }
+
+    return Chapter { turn, text: "{opening} finds a snugger spot {steps} away." }
   }
 
   none
