@@ -56,3 +56,10 @@ test "the figures count the right turns" {
   expect tab.texts(css("#story dd"))
     == ["58", story.duration(inside), story.duration(freezing), "{welcomes} times"]
 }
+
+test "a bird that gets inside in the last turn isn't said to have never got in" {
+  set_time_limit(2m)
+  tab = open_page("/#white_howl/chilled-on_edge-walk_upwind")
+  run_to_dawn(tab)
+  expect text(tab, "#story li p").contains("waits for a turn inside. It only comes with the dawn.")
+}

@@ -64,6 +64,13 @@ test "a bird that's shut out all night" {
   ]
 }
 
+test "a bird that's coldest at dusk has its worst moment then" {
+  var first = moment(false, 3500)
+  first.felt.warmth = 2400
+  expect told([first, moment(false, 7000)])
+    .has("0 This is the worst of it. Bo is freezing, with a comfort of 10.")
+}
+
 test "a bird that's warm all night has no low point" {
   expect told([moment(true, 6000), moment(true, 9000)]) == [
     "0 Dusk finds Bo tucked inside the huddle.",
