@@ -84,17 +84,33 @@ expect [0, 14, 15, 38].map(duration) == ["0 min", "56 min", "1 h", "2 h 32 min"]
 test "every bird's story agrees with its night" (storm: Storm, rules: [Rule; 3]) {
   set_time_limit(5m)
   record = Night(storm, rules)
+  at_dawn = Set.of(record.frames[179].entries.map(entry => entry.spot))
   for bird in 0..300 {
     life = record.life(bird)
-    for chapter in chapters("Bo", life) {
-      earlier = life[..chapter.turn]
-      if chapter.text.contains("first walk") {
-        expect earlier.all(entry => entry.move is :stayed | :squeezed_past(_) | :gave_way(_))
-      }
+    ends_inside = every side in 0..6 { at_dawn.has(life[179].spot.beside(side)) }
 
-      if chapter.text.contains("first to make room") {
-        expect earlier.all(entry => entry.move is not :squeezed_past(_))
-      }
+    // These have all 181 times that the clock can show.
+    inside = life.map(entry => entry.felt.is_inside()) + [ends_inside]
+    warmths = life.map(entry => entry.felt.warmth) + [life[179].warmth]
+
+    tale = chapters("Bo", life)
+    expect (turn_of(tale, "It never comes") is none) == inside.has(true)
+    expect (turn_of(tale, "never takes a turn on the edge") is none) == inside.has(false)
+    if turn_of(tale, "the worst of it") is some(turn) {
+      expect warmths[turn] == warmths.min() and warmths[turn] < 6000
+    } else {
+      expect warmths.all(amount => amount >= 6000)
     }
+
+    if turn_of(tale, "first walk") is some(turn) {
+      expect life.find_where(entry => entry.move is :walked(_) | :turned_back) == turn
+    }
+
+    expect turn_of(tale, "first to make room")
+      == life.find_where(entry => entry.move is :squeezed_past(_))
   }
+}
+
+fn turn_of(tale: [Chapter], words: Str) -> Int? {
+  tale.first_where(chapter => chapter.text.contains(words))?.turn
 }
