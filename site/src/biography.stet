@@ -12,6 +12,7 @@ import ./warmth { chilled_below, freezing_below, max_warmth }
 
 pub view Biography(record: Night, bird: Bird) {
   live life = record.life(bird)
+  live ends_inside = record.frames[turns_in_a_night - 1].ends_inside(bird)
 
   <section id="story" tabindex="-1">
     <div class="figures">
@@ -40,7 +41,7 @@ pub view Biography(record: Night, bird: Bird) {
       <WarmthChart life={@life}/>
     </div>
     <ol>
-      for at, chapter in story.chapters(names.first(bird), @life) key at {
+      for at, chapter in story.chapters(names.first(bird), @life, @ends_inside) key at {
         time = storms.clock(chapter.turn)
         <li>
           <button class="small" aria-label="Watch from {time}" on.click={watch(chapter.turn)}>

@@ -32,7 +32,7 @@ test "the chart and the chapters are the coldest bird's, and a chapter plays its
     expect tab.attribute(css("rect.warmth[x='{turn}']"), "height") == "{expected}"
   }
 
-  chapters = story.chapters(names.first(record.coldest), life)
+  chapters = story.chapters(names.first(record.coldest), life, true)
   expect tab.texts(css("#story li p")) == chapters.map(chapter => chapter.text)
   tab.click(css("#story li:nth-of-type(4) button"))
   expect text(tab, ".clock") == storms.clock(chapters[3].turn)

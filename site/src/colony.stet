@@ -21,6 +21,12 @@ pub type Frame { pub readonly gale: Wind, pub readonly entries: List<Entry> }
   }
   claim one_piece.holds(@entries.map(entry => entry.spot))
 
+// The next turn's senses say this too, but the last turn has no next.
+pub fn Frame.ends_inside(self, bird: Bird) -> Bool {
+  spot = @entries[bird].spot
+  every side in 0..6 { @entries.any(entry => entry.spot == spot.beside(side)) }
+}
+
 pub spec fn follows(frame: Frame, rules: [Rule]) -> Bool {
   every entry in frame.entries {
     entry.move.is_part_of(manners.action_for(rules, entry.felt))

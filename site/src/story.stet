@@ -8,7 +8,7 @@ import ./wind
 // `turn` is how many turns were over when it happened.
 pub data Chapter { turn: Int, text: Text }
 
-pub fn chapters(name: Str, life: [Entry]) -> List<Chapter> {
+pub fn chapters(name: Str, life: [Entry], ends_inside: Bool) -> List<Chapter> {
   require life.size > 0
 
   possible: List<Chapter?> = [
@@ -16,8 +16,8 @@ pub fn chapters(name: Str, life: [Entry]) -> List<Chapter> {
     first_walk(name, life),
     first_welcome(name, life),
     first_kindness(name, life),
-    longest_wait(name, life),
-    longest_rest(name, life),
+    longest_wait(name, life, ends_inside),
+    longest_rest(name, life, ends_inside),
     worst_gust(name, life),
     lowest_point(name, life),
     dawn(name, life),
@@ -69,10 +69,11 @@ fn first_kindness(name: Str, life: [Entry]) -> Chapter? {
   none
 }
 
-fn longest_wait(name: Str, life: [Entry]) -> Chapter? {
+fn longest_wait(name: Str, life: [Entry], ends_inside: Bool) -> Chapter? {
   (turn, length) = try longest_stretch(life, entry => not entry.felt.is_inside())
   if length == life.size {
-    return Chapter { turn, text: "{name} waits for a turn inside. It never comes." }
+    ending = if ends_inside { "It only comes with the dawn" } else { "It never comes" }
+    return Chapter { turn, text: "{name} waits for a turn inside. {ending}." }
   }
 
   Chapter {
@@ -81,10 +82,11 @@ fn longest_wait(name: Str, life: [Entry]) -> Chapter? {
   }
 }
 
-fn longest_rest(name: Str, life: [Entry]) -> Chapter? {
+fn longest_rest(name: Str, life: [Entry], ends_inside: Bool) -> Chapter? {
   (turn, length) = try longest_stretch(life, entry => entry.felt.is_inside())
   if length == life.size {
-    return Chapter { turn, text: "{name} never takes a turn on the edge." }
+    ending = if ends_inside { "never takes a turn on the edge" } else { "stays inside until dawn" }
+    return Chapter { turn, text: "{name} {ending}." }
   }
 
   Chapter {
@@ -113,11 +115,12 @@ fn worst_gust(name: Str, life: [Entry]) -> Chapter? {
 }
 
 fn lowest_point(name: Str, life: [Entry]) -> Chapter? {
-  lowest = try life.map(entry => entry.warmth).min()
+  warmths = [life[0].felt.warmth] + life.map(entry => entry.warmth)
+  lowest = try warmths.min()
   if lowest >= chilled_below { return none }
-  turn = try life.find_where(entry => entry.warmth == lowest)
+  turn = try warmths.find(lowest)
   state = "{Band.of(lowest).label}, with a comfort of {warmth.comfort(lowest)}"
-  Chapter { turn: turn + 1, text: "This is the worst of it. {name} is {state}." }
+  Chapter { turn, text: "This is the worst of it. {name} is {state}." }
 }
 
 fn dawn(name: Str, life: [Entry]) -> Chapter {

@@ -21,7 +21,8 @@ fn moment(
 }
 
 fn told(life: [Entry]) -> List<Text> {
-  chapters("Bo", life).map(chapter => "{chapter.turn} {chapter.text}")
+  ends_inside = life[life.size - 1].felt.is_inside()
+  chapters("Bo", life, ends_inside).map(chapter => "{chapter.turn} {chapter.text}")
 }
 
 test "an eventful night is told in order" {
@@ -93,7 +94,7 @@ test "every bird's story agrees with its night" (storm: Storm, rules: [Rule; 3])
     inside = life.map(entry => entry.felt.is_inside()) + [ends_inside]
     warmths = life.map(entry => entry.felt.warmth) + [life[179].warmth]
 
-    tale = chapters("Bo", life)
+    tale = chapters("Bo", life, record.frames[179].ends_inside(bird))
     expect (turn_of(tale, "It never comes") is none) == inside.has(true)
     expect (turn_of(tale, "never takes a turn on the edge") is none) == inside.has(false)
     if turn_of(tale, "the worst of it") is some(turn) {
