@@ -40,3 +40,19 @@ test "the coldest bird is ringed and followed, until another is clicked" with te
   tab.click("Follow the coldest")
   expect text(tab, ".caption b") == names.full(record.coldest)
 }
+
+test "the arrow keys pick a bird by where it stands, as a click does" with test_tabs {
+  set_time_limit(2m)
+  (tab, map) = (open_page(), css("#colony"))
+  entries = Night(:first_snow, manners.starter).frames[0].entries
+  tab.click("Run the blizzard")
+  tab.click("Pause")
+  tab.click(map)
+  tab.press_in("Share these manners", "tab")
+  expect tab.is_focused(map)
+  for (arrow, column, row) in [("right", 1, 0), ("down", 1, 1), ("left", 0, 1), ("up", 0, 0)] {
+    tab.press(arrow)
+    bird = entries.find_where(entry => entry.from == Spot { column, row }) else panic("it's empty")
+    expect text(tab, ".caption b") == names.full(bird)
+  }
+}
