@@ -49,7 +49,7 @@ test "the arrow keys pick a bird by where it stands, as a click does" with test_
   tab.click("Pause")
   tab.click(map)
   tab.press_in("Share these manners", "tab")
-  expect tab.is_focused(map)
+  expect tab.is_focused(map) and tab.is_visible(css("#keys"))
   for (arrow, column, row) in [("right", 1, 0), ("down", 1, 1), ("left", 0, 1), ("up", 0, 0)] {
     tab.press(arrow)
     bird = entries.find_where(entry => entry.from == Spot { column, row }) else panic("it's empty")

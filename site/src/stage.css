@@ -17,6 +17,10 @@
 canvas { position: relative; display: block; width: 100%; height: auto; aspect-ratio: 3 / 2; object-fit: cover; }
 .snow { position: absolute; inset: 0; height: 100%; pointer-events: none; }
 
+canvas:focus-visible { outline: 2px solid var(--primary); outline-offset: -6px; }
+#keys { display: none; position: absolute; inset: auto 0 0.8rem; margin: 0; pointer-events: none; color: white; font-size: 0.8rem; text-align: center; }
+canvas:focus-visible ~ #keys { display: block; }
+
 .weather, .legend { position: absolute; margin: 0; pointer-events: none; color: #c4d3ea; }
 .weather { top: 0.8rem; left: 1.1rem; }
 .weather p { margin: 0; }
@@ -34,6 +38,7 @@ canvas { position: relative; display: block; width: 100%; height: auto; aspect-r
   canvas { aspect-ratio: 1; }
   .weather { inset: 0.6rem 0.9rem auto; display: flex; justify-content: space-between; }
   .clock { font-size: 1.5rem; }
+  #keys { bottom: 2.6rem; }
   .legend { inset: auto 0.7rem 0.6rem; display: flex; justify-content: space-between; font-size: 0.7rem; }
   .legend li { gap: 0.2rem; }
 }

@@ -1,5 +1,6 @@
 // The canvas that shows the colony, and the readings around its edges.
 import browser
+import ./arrows { Arrow }
 import ./blizzard
 import ./heat
 import ./paint_birds
@@ -32,7 +33,10 @@ pub view Stage() {
       height={scene.height}
       role="img"
       aria-label="Heat map of the colony"
+      aria-describedby="keys"
+      tabindex={if blizzard.followed is none { -1 } else { 0 }}
       on.pointerup={pick_bird(event)}
+      on.keydown={pick_next_bird(event)}
     ></canvas>
     <canvas
       class="snow"
@@ -43,12 +47,24 @@ pub view Stage() {
     ></canvas>
     <Weather/>
     <Legend/>
+    <p id="keys">"During a night, the arrow keys pick a bird to follow."</p>
   </div>
 }
 
 fn pick_bird(event: PointerEvent) {
   pointer = Point { x: event.x, y: event.y }
   if @current.bird_at(pointer, event.width, event.height) is some(bird) { blizzard.follow(bird) }
+}
+
+fn pick_next_bird(event: KeyEvent) {
+  if event.alt or event.ctrl or event.meta { return }
+  arrow = Arrow.of(event.key) else return
+  bird = blizzard.followed else return
+  event.prevent_default()
+  has_arrived = blizzard.part_of_turn >= 0.5
+  spots = blizzard.frame.entries.map(entry => if has_arrived { entry.spot } else { entry.from })
+  next = arrow.next(spots, spots[bird]) else return
+  blizzard.follow(spots.find(next) else panic("an arrow leads to one of the spots that it's given"))
 }
 
 view Weather() {
