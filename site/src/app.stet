@@ -12,6 +12,8 @@ import ./storm_picker { StormPicker }
 import ./timeline { Timeline }
 import ./verdict { Verdict }
 
+with sharing.Copier = sharing.BrowserCopier {}
+
 view Page() {
   <main class="dark">
     <header>

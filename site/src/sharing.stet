@@ -7,6 +7,19 @@ import ./blizzard
 import ./draft
 import ./link
 
+// The clipboard is behind a port, so that a test can have the browser refuse it.
+pub port Copier {
+  write(address: Str) within forever -> copied | refused
+}
+
+pub data BrowserCopier {}
+
+pub BrowserCopier is Copier {
+  fn write(self, address: Str) -> Copier.write {
+    if await Clipboard.write(address) { :copied } else { :refused }
+  }
+}
+
 pub view ShareButton() {
   <button class="ghost" on.click={await copy_link()}>
     <Icon name={icons.link}/>"Share these manners"
@@ -15,7 +28,7 @@ pub view ShareButton() {
 
 fn copy_link() {
   address = "{window.origin}{window.location.pathname}#{link.encode(blizzard.storm, draft.rules)}"
-  if await Clipboard.write(address) {
+  if await Copier.write(address) is :copied {
     toasts.show("Link copied. It plays the same night for anyone.", kind: :success)
   } else {
     toasts.show("Copy this link: {address}", duration: 0s)

@@ -66,3 +66,19 @@ test "a link gives the same score and the same coldest bird in a browser" {
   run_to_dawn(tab)
   expect text(tab, ".score b, #story h2") == "14 | The long night of Ingrid Snowfoot"
 }
+
+type NoClipboard {}
+
+NoClipboard is Copier {
+  fn write(self, _address: Str) -> Copier.write { :refused }
+}
+
+test "if the browser won't copy the link, a keyboard can" with Copier = NoClipboard {} {
+  set_time_limit(2m)
+  tab = open_page("/#carousel/cozy-inside-circle")
+  tab.press_in("Share these manners", "enter")
+  expect tab.is_focused("Copy this link")
+  expect tab.value("Copy this link").ends_with("/#carousel/cozy-inside-circle")
+  tab.press("escape")
+  expect tab.is_focused("Share these manners")
+}
