@@ -2,6 +2,7 @@
 import browser
 import icons { Icon }
 import router
+import widgets/dialog
 import widgets/toasts
 import ./blizzard
 import ./draft
@@ -20,10 +21,21 @@ pub BrowserCopier is Copier {
   }
 }
 
+var to_copy_by_hand: Text? = none
+
 pub view ShareButton() {
   <button class="ghost" on.click={await copy_link()}>
     <Icon name={icons.link}/>"Share these manners"
   </button>
+  if @to_copy_by_hand is some(address) {
+    <dialog.Dialog class="flow" aria-label="Your link" on.close={@to_copy_by_hand = none}>
+      <label>
+        "Copy this link"
+        <input readonly value={address} on.mount={element.select()}/>
+      </label>
+      <button on.click={@to_copy_by_hand = none}>"Done"</button>
+    </dialog.Dialog>
+  }
 }
 
 fn copy_link() {
@@ -31,7 +43,7 @@ fn copy_link() {
   if await Copier.write(address) is :copied {
     toasts.show("Link copied. It plays the same night for anyone.", kind: :success)
   } else {
-    toasts.show("Copy this link: {address}", duration: 0s)
+    @to_copy_by_hand = address
   }
 }
 
