@@ -26,6 +26,13 @@ test "places depend on the neighbors and the wind, and not on a bird's own warmt
     == [:anywhere, :inside, :sheltered, :by_freezing, :by_chilled]
 }
 
+test "a manner fits only when both of its conditions do" {
+  rule = Rule { feeling: :chilled, place: :in_wind, action: :circle }
+  cases: List<(Warmth, u8)> = [(4000, 60), (4000, 10), (7000, 60), (7000, 10)]
+  expect cases.map(((own, speed)) => rule.matches(feel(own, speed, [none; 6])))
+    == [true, false, false, false]
+}
+
 test "the first rule that matches wins, and with none a bird stands still" {
   push = Rule { feeling: :freezing, place: :anywhere, action: :push_in }
   walk = Rule { feeling: :chilled, place: :in_wind, action: :walk_downwind }
@@ -34,4 +41,14 @@ test "the first rule that matches wins, and with none a bird stands still" {
   expect action_for([push, walk], feel(4000, 60, [none; 6])) == :walk_downwind
   expect action_for([push, walk], feel(4000, 10, [none; 6])) == :stand_still
   expect action_for([], feel(1000, 60, [none; 6])) == :stand_still
+}
+
+test "each choice in the editor has the words that say what it does" {
+  expect Feeling.all.map(feeling => feeling.label).join(", ")
+    == "feeling anything, freezing, chilled or colder, cozy or warmer, too warm"
+  expect Place.all.map(place => place.label).join(", ")
+    == "anywhere, on the edge, inside, in the wind, out of the wind, "
+      + "by a freezing bird, by a chilled bird, by a too-warm bird"
+  expect Action.all.map(choice => choice.label).join(", ")
+    == "stand still, walk downwind, walk upwind, circle the huddle, push toward warmth, make room"
 }
