@@ -13,7 +13,7 @@ pub type Night {
   totals: List<Int>,
   pub readonly coldest: Bird,
 }
-  claim @frames.size == turns_in_a_night and @totals.size == colony_size
+  claim @frames.size == 180 and @totals.size == colony_size
   claim every frame in @frames { colony.follows(frame, @rules) }
   claim every frame in @frames { true_record.is_fair(frame, @rules) }
   claim every frame in @frames { true_record.is_truly_felt(frame) }
@@ -54,7 +54,8 @@ pub fn Night.new(storm: Storm, rules: [Rule]) -> Night {
 
 // A bird's comfort, averaged over the night and rounded down.
 pub fn Night.comfort(self, bird: Bird) -> Int {
-  claim result == total_comfort(@frames, bird) / turns_in_a_night
+  // The sum is written out, since a slip in total_comfort would change a claim that called it.
+  claim result == @frames.sum(frame => warmth.comfort(frame.entries[bird].warmth)) / 180
 
   @totals[bird] / turns_in_a_night
 }
@@ -69,7 +70,12 @@ pub fn Night.score(self) -> Int {
 
 pub fn Night.average_comfort(self) -> Int { @totals.sum() / (turns_in_a_night * colony_size) }
 
-pub fn Night.life(self, bird: Bird) -> List<Entry> { @frames.map(frame => frame.entries[bird]) }
+pub fn Night.life(self, bird: Bird) -> List<Entry> {
+  claim result.size == @frames.size
+  claim every turn, entry in result { entry == @frames[turn].entries[bird] }
+
+  @frames.map(frame => frame.entries[bird])
+}
 
 // How many times each rule was acted on, by all the birds together.
 pub fn Night.uses(self) -> List<Int> {
