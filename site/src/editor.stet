@@ -44,7 +44,8 @@ pub view Editor() {
         on.move={draft.move(value.id, value.to.index)}
       >
         view row(line) {
-          <RuleRow line={line} position={draft.book.position(line.id) else 0}/>
+          position = draft.book.position(line.id) else panic("every row is a line of the book")
+          <RuleRow line={line} position={position}/>
         }
       </Sortable>
     }

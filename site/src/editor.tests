@@ -46,6 +46,17 @@ test "a manner that can never be reached says so, until it's moved up" {
   expect text(tab, ".usage .warning") == ""
 }
 
+test "another tab can remove the manner that's being dragged" {
+  set_time_limit(2m)
+  tab = open_page()
+  tab.press_in(css(".rules li:nth-of-type(2) > button"), "space")
+  tab.press("up")
+  tab.store(:local, "huddle.draft", `[{"feeling":"cozy","place":"inside","action":"circle"}]`)
+  tab.press("space")
+  wait(500ms)
+  expect written(tab) == ["cozy inside circle"]
+}
+
 test "usage is shown only while the list is the one that was run" {
   set_time_limit(2m)
   tab = open_page()

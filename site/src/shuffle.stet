@@ -159,7 +159,7 @@ fn walk(edit ground: Ice, intents: [Intent], bird: Bird, heading: Heading) -> Mo
       return :walked(path)
     }
 
-    step = step.next(touch) else break
+    step = step.next(touch) else panic("the spot that a walker has just left is free")
   }
 
   :turned_back
