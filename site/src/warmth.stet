@@ -24,7 +24,7 @@ pub fn Band.of(warmth: Warmth) -> Band {
   if warmth < too_warm_from { :cozy } else { :too_warm }
 }
 
-// Heat beyond cozy is wasted, but does no harm. So the worst-off bird is always the coldest one.
+// Heat beyond cozy is wasted, but does no harm. So only the cold can make a bird worse off.
 pub fn comfort(warmth: Warmth) -> Comfort {
   claim (result == 100) == (warmth >= chilled_below)
 
