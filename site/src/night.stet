@@ -99,5 +99,12 @@ pub fn Night.ranking(self) -> List<Bird> {
   claim result[0] == @coldest
 
   birds: List<Bird> = List.filled_by(colony_size, bird => bird)
-  birds.sorted_by(bird => @totals[bird])
+  prove birds[@coldest] == @coldest
+  ranked = birds.sorted_by(bird => @totals[bird])
+
+  // The first ties with the coldest, and the sort keeps birds that tie in order.
+  prove ranked.has(@coldest)
+  prove @totals[ranked[0]] == @totals[@coldest]
+  prove ranked[0] <= @coldest
+  ranked
 }
