@@ -1,8 +1,8 @@
 import test_tabs { BrowserTab, css, open_blank_tab }
 
 // A low frame rate keeps the waits cheap.
-pub fn open_page(address: Str = "/") -> BrowserTab {
-  tab = open_blank_tab()
+pub fn open_page(address: Str = "/", browser: Str = "player") -> BrowserTab {
+  tab = open_blank_tab(browser: browser)
   tab.set_frame_rate(4)
   tab.visit(address)
   tab

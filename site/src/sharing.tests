@@ -1,7 +1,16 @@
-import test_tabs { wait }
+import test_tabs { BrowserTab, wait }
 import ./helpers { choose_storm, open_page, run_to_dawn, text, written }
 
 with test_tabs
+
+const damaged = "That link is damaged, so your own manners are still here."
+const starter: List<Text> = ["chilled anywhere walk_downwind", "too_warm anywhere make_room"]
+
+// What follows the # in the link that was last copied.
+fn copied_link(tab: BrowserTab) -> Text {
+  address = tab.copied() else panic("nothing was copied")
+  address.cut('#').1 else panic("the link has no #")
+}
 
 test "the copied link has the storm and the manners" {
   set_time_limit(2m)
@@ -51,7 +60,27 @@ test "a link that was cut short changes nothing, and says so" {
   set_time_limit(2m)
   tab = open_page("/#white_howl/cozy-ins")
   expect written(tab).size == 2
-  expect tab.is_visible("That link is damaged, so your own manners are still here.")
+  expect tab.is_visible(damaged)
+}
+
+fn write_three_for_turncoat(tab: BrowserTab) {
+  choose_storm(tab, "Turncoat")
+  tab.click("Add a manner")
+  tab.type("Manner 1: feeling", "freezing")
+  tab.type("Manner 1: place", "on the edge")
+  tab.type("Manner 2: feeling", "cozy or warmer")
+  tab.type("Manner 2: place", "inside")
+  tab.type("Manner 3: action", "push toward warmth")
+}
+
+test "a shared link that loses its last manner on the way is refused" {
+  set_time_limit(2m)
+  sender = open_page()
+  write_three_for_turncoat(sender)
+  sender.click("Share these manners")
+  friend = open_page("/#{copied_link(sender).cut_last('/').0}", browser: "friend")
+  expect written(friend) == starter
+  expect friend.is_visible(damaged)
 }
 
 // link.tests pins the same nights, but runs as native code.
