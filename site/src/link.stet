@@ -33,3 +33,8 @@ test "a link reads back, unless it has too many manners" (storm: Storm, rules: L
 }
 
 expect decode(each("", "drizzle", "turncoat/cozy-inside", "turncoat/cozy-inside-dance")) is none
+
+pub proof fn is_refused_if_cut(storm: Storm, rules: [Rule], kept: Str, lost: Str) {
+  require rules.size <= 5 and kept + lost == encode(storm, rules) and not lost.is_empty()
+  claim decode(kept) is none
+}

@@ -65,3 +65,10 @@ test "the words that links and saves are written in stay the same" {
   expect Action.all.map(action => action.name).join(" ")
     == "stand_still walk_downwind walk_upwind circle push_in make_room"
 }
+
+type Manners = List<Rule> where it.size <= 5
+
+test "a shared link that's cut anywhere is refused" (storm: Storm, rules: Manners) {
+  whole = encode(storm, rules)
+  for size in 0..whole.size { expect decode(whole.first_bytes(size)) is none }
+}
