@@ -18,6 +18,8 @@ It's written in Stet, whose pages are experimental. It has only been tried in Ch
 
 The browser keeps your manners and your best scores, the same in every tab. Nothing in a night is random, so a shared link plays the same night for a friend. Manners from a link or a best are only borrowed: until you edit them, Undo or a reload brings back your own.
 
+A shared link gives its number of manners first, as one digit from 0 to 5: `#2/turncoat/chilled-anywhere-walk_downwind/too_warm-anywhere-make_room`. It opens only if a storm and exactly that many whole manners follow. Otherwise the page says that the link is damaged, and nothing else changes. Older links, which begin with a storm's name, still open, but they can't be checked for a cut: one that's cut just after its storm or a manner opens as a shorter list.
+
 ## Questions for the owner
 
 Settle the first four before a release. Changing any of the first three changes the nights or the scores behind links and saved bests.

@@ -1,15 +1,38 @@
-// A storm and a list of manners as the end of a link, such as "turncoat/cozy-inside-make_room".
+// A storm and a list of manners as the end of a link, such as "1/turncoat/cozy-inside-make_room".
+// The number of manners comes first, so that a link that's cut short can't pass for a shorter list.
 import ./manners { Action, Feeling, Place, Rule }
 import ./rulebook { most_rules }
 import ./storms { Storm }
 
+part proofs/link
+
 pub fn encode(storm: Storm, rules: [Rule]) -> Text {
-  storm.name
-    + rules.map(rule => "/{rule.feeling.name}-{rule.place.name}-{rule.action.name}").join("")
+  "{rules.size}/{storm.name}" + rules.map(rule => "/{encode_rule(rule)}").join("")
 }
+
+fn encode_rule(rule: Rule) -> Text { "{rule.feeling.name}-{rule.place.name}-{rule.action.name}" }
 
 pub fn decode(text: Str) -> (Storm, List<Rule>)? {
   parts = text.split('/').list()
+  first = try parts.first()
+
+  // An older link begins with its storm, and has no number to check.
+  if Storm.from_name(first) is not none { return decode_parts(parts) }
+  (storm, rules) = try decode_parts(parts[1..])
+  if first == "{rules.size}" { (storm, rules) } else { none }
+}
+
+fn decode_parts(parts: [Str]) -> (Storm, List<Rule>)? {
+  claim (result is not none)
+    == (1 <= parts.size <= 6
+      and Storm.from_name(parts[0]) is not none
+      and every at in 1..parts.size { decode_rule(parts[at]) is not none })
+  claim if result is some((storm, rules)) {
+    parts.size == rules.size + 1
+      and parts[0] == storm.name
+      and every at, rule in rules { decode_rule(parts[at + 1]) == rule }
+  }
+
   storm = try Storm.from_name(try parts.first())
   var rules = List<Rule>()
   for part in parts[1..] { rules.push(try decode_rule(part)) }
@@ -18,8 +41,8 @@ pub fn decode(text: Str) -> (Storm, List<Rule>)? {
 }
 
 fn decode_rule(text: Str) -> Rule? {
-  words = text.split('-').list()
-  [feeling, place, action] = words else return none
+  (feeling, some(rest)) = text.cut('-') else return none
+  (place, some(action)) = rest.cut('-') else return none
   Rule {
     feeling: try Feeling.from_name(feeling),
     place: try Place.from_name(place),
@@ -27,14 +50,14 @@ fn decode_rule(text: Str) -> Rule? {
   }
 }
 
-test "a link reads back, unless it has too many manners" (storm: Storm, rules: List<Rule>) {
-  decoded = decode(encode(storm, rules))
-  if rules.size <= 5 { expect decoded == some((storm, rules)) } else { expect decoded is none }
-}
-
-expect decode(each("", "drizzle", "turncoat/cozy-inside", "turncoat/cozy-inside-dance")) is none
-
 pub proof fn is_refused_if_cut(storm: Storm, rules: [Rule], kept: Str, lost: Str) {
   require rules.size <= 5 and kept + lost == encode(storm, rules) and not lost.is_empty()
   claim decode(kept) is none
+
+  parts_of_a_link(storm, rules)
+  parts_before_a_cut(kept.bytes, lost.bytes)
+  parts = kept.split('/').list()
+  if rules.size > 0 and parts.size == rules.size + 2 {
+    half_a_rule_is_refused(rules[rules.size - 1], parts[parts.size - 1], lost.bytes)
+  }
 }

@@ -66,6 +66,36 @@ test "the words that links and saves are written in stay the same" {
     == "stand_still walk_downwind walk_upwind circle push_in make_room"
 }
 
+test "a link reads back, unless it has too many manners" (storm: Storm, rules: List<Rule>) {
+  decoded = decode(encode(storm, rules))
+  if rules.size <= 5 { expect decoded == some((storm, rules)) } else { expect decoded is none }
+}
+
+expect decode(each("", "drizzle", "turncoat/cozy-inside", "turncoat/cozy-inside-dance")) is none
+
+test "a link's number has to be one digit, and the number of whole manners after its storm" {
+  rule = "/cozy-inside-make_room"
+  for count in 0..=6 {
+    for number in ["0", "1", "2", "3", "4", "5", "6", "", "01", "+1", "-0", " 1", "1/1"] {
+      opens = decode("{number}/turncoat{rule.repeat(count)}") is not none
+      expect opens == (count <= 5 and number == "{count}")
+    }
+  }
+
+  expect decode("0/turncoat/") is none and decode("1/turncoat{rule}/") is none
+  expect decode("1{rule}") is none and decode("1/turncoat{rule}-circle") is none
+}
+
+test "a link that begins with its storm opens with no number" (storm: Storm, rules: List<Rule>) {
+  var older: Text = storm.name
+  for rule in rules {
+    older.add("/{rule.feeling.name}-{rule.place.name}-{rule.action.name}")
+  }
+
+  expect decode(older) == if rules.size <= 5 { some((storm, rules)) } else { none }
+  expect decode("{older}/") is none and decode("{older}-circle") is none
+}
+
 type Manners = List<Rule> where it.size <= 5
 
 test "a shared link that's cut anywhere is refused" (storm: Storm, rules: Manners) {

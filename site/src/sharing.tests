@@ -1,4 +1,4 @@
-import test_tabs { BrowserTab, wait }
+import test_tabs { BrowserTab, becomes_true, wait }
 import ./helpers { choose_storm, open_page, run_to_dawn, text, written }
 
 with test_tabs
@@ -18,7 +18,7 @@ test "the copied link has the storm and the manners" {
   choose_storm(tab, "Carousel")
   tab.click("Remove manner 1")
   tab.click("Share these manners")
-  expect (tab.copied() else "").ends_with("/#carousel/too_warm-anywhere-make_room")
+  expect (tab.copied() else "").ends_with("/#1/carousel/too_warm-anywhere-make_room")
 }
 
 test "a link is opened once, so a reload keeps later edits" {
@@ -83,6 +83,75 @@ test "a shared link that loses its last manner on the way is refused" {
   expect friend.is_visible(damaged)
 }
 
+fn on_show(tab: BrowserTab) -> Text {
+  text(tab, ".score b, [role=tab][aria-selected=true], #story h2")
+}
+
+fn outcome(tab: BrowserTab) -> Text {
+  run_to_dawn(tab)
+  on_show(tab)
+}
+
+test "a whole link gives a friend the sender's storm, manners and score" {
+  set_time_limit(2m)
+  sender = open_page()
+  write_three_for_turncoat(sender)
+  sender.click("Share these manners")
+  expect copied_link(sender)
+    == "3/turncoat/freezing-on_edge-walk_downwind/cozy-inside-make_room/anything-anywhere-push_in"
+  friend = open_page("/#{copied_link(sender)}", browser: "friend")
+  expect friend.is_visible("Shared manners loaded.") and written(friend) == written(sender)
+  expect outcome(friend) == "73 | Turncoat | The long night of Tobin Floe"
+}
+
+test "a link whose number is wrong gets the warning, and changes nothing else" {
+  set_time_limit(2m)
+  tab = open_page()
+  before = outcome(tab)
+  expect before == "57 | First Snow | The long night of Una Waddles"
+  refused: List<Text> = [
+    "3/turncoat/freezing-on_edge-walk_downwind/cozy-inside-make_room",
+    "3/turncoat",
+    "3/",
+    "3",
+    "1/turncoat/cozy-inside-make_room/anything-anywhere-push_in",
+    "01/turncoat/cozy-inside-make_room",
+    "0/turncoat/",
+    "6/turncoat" + "/cozy-inside-make_room".repeat(6),
+  ]
+  for address in refused {
+    tab.visit("/#{address}")
+    expect tab.is_visible(damaged) and written(tab) == starter and not tab.is_visible("Undo")
+    expect on_show(tab) == before
+
+    // The next link has to bring a warning of its own.
+    expect becomes_true(30s, () => not tab.is_visible(damaged))
+  }
+
+  expect outcome(tab) == before
+}
+
+test "a link with no manners opens with none" {
+  set_time_limit(2m)
+  sender = open_page()
+  choose_storm(sender, "Turncoat")
+  for _ in 0..2 { sender.click("Remove manner 1") }
+  sender.click("Share these manners")
+  expect copied_link(sender) == "0/turncoat"
+  friend = open_page("/#0/turncoat", browser: "friend")
+  expect written(friend).is_empty()
+  expect outcome(friend) == "6 | Turncoat | The long night of Milo Pebble"
+}
+
+test "an older link still opens, and gains its number when it's shared again" {
+  set_time_limit(2m)
+  tab = open_page("/#turncoat/freezing-on_edge-walk_downwind/cozy-inside-make_room")
+  expect written(tab) == ["freezing on_edge walk_downwind", "cozy inside make_room"]
+  expect outcome(tab) == "32 | Turncoat | The long night of Ingrid Floe"
+  tab.press_in("Share these manners", "enter")
+  expect copied_link(tab) == "2/turncoat/freezing-on_edge-walk_downwind/cozy-inside-make_room"
+}
+
 // link.tests pins the same nights, but runs as native code.
 test "a link gives the same score and the same coldest bird in a browser" {
   set_time_limit(2m)
@@ -107,7 +176,7 @@ test "if the browser won't copy the link, a keyboard can" with Copier = NoClipbo
   tab = open_page("/#carousel/cozy-inside-circle")
   tab.press_in("Share these manners", "enter")
   expect tab.is_focused("Copy this link")
-  expect tab.value("Copy this link").ends_with("/#carousel/cozy-inside-circle")
+  expect tab.value("Copy this link").ends_with("/#1/carousel/cozy-inside-circle")
   tab.press("escape")
   expect tab.is_focused("Share these manners")
 }

@@ -1,0 +1,46 @@
+// The proofs go by the parts of a link, which are what lies between its slashes.
+part of link
+
+proof fn a_rule_reads_back(rule: Rule) {
+  claim decode_rule(encode_rule(rule)) == rule
+  claim not encode_rule(rule).has('/')
+}
+
+// No action's name begins with another's.
+proof fn half_a_rule_is_refused(rule: Rule, kept: Str, lost: [u8]) {
+  require encode_rule(rule).bytes == kept.bytes + lost and lost.size > 0
+  claim decode_rule(kept) is none
+}
+
+spec fn tail(rules: [Rule]) -> [u8] { rules.map(rule => "/{encode_rule(rule)}").join("").bytes }
+
+proof fn parts_of_the_rules(head: [u8], rules: [Rule]) {
+  claim (head + tail(rules)).parts('/')
+    == head.parts('/') + rules.map(rule => encode_rule(rule).bytes)
+  decreases rules.size
+
+  if rules.is_empty() { return }
+  (earlier, last) = (rules[..rules.size - 1], rules[rules.size - 1])
+  parts_of_the_rules(head, earlier)
+  a_rule_reads_back(last)
+  prove tail(rules) == tail(earlier) + ['/'] + encode_rule(last).bytes
+  parts_join(head + tail(earlier), '/', encode_rule(last).bytes)
+}
+
+proof fn parts_of_a_link(storm: Storm, rules: [Rule]) {
+  require rules.size <= 5
+  claim encode(storm, rules).bytes.parts('/')
+    == ["{rules.size}".bytes, storm.name.bytes] + rules.map(rule => encode_rule(rule).bytes)
+
+  parts_of_the_rules("{rules.size}/{storm.name}".bytes, rules)
+  parts_join("{rules.size}".bytes, '/', storm.name.bytes)
+}
+
+// A cut either loses a whole part or shortens the last one.
+proof fn parts_before_a_cut(kept: [u8], lost: [u8]) {
+  spec short = kept.parts('/')
+  spec long = (kept + lost).parts('/')
+  claim 1 <= short.size <= long.size
+  claim short[..short.size - 1] == long[..short.size - 1]
+  claim if short.size == long.size { long[long.size - 1] == short[short.size - 1] + lost }
+}
