@@ -58,12 +58,16 @@ What's proved holds for every turn of every storm, with any manners.
 - Proved: each turn has the storm's wind, and starts with the spots, warmth and drafts that the last one left. A bird's new warmth and draft are worked out from that wind, its own warmth, whether it moved, and the birds that the record has around it.
 - Only tested: the colony at dusk, and the sums by which heat is gained and lost.
 
+**A shared link opens with just the sender's storm and manners, or not at all.**
+- Proved: the text after the # reads back as the storm and the manners that it was written from, and is refused if it's cut anywhere. An older link reads as the storm and the manners that it names. No other text is accepted.
+- Only tested: that the page copies that text, loads what it reads, and changes nothing when it gives the warning. A link that's cut at the # or just after it opens the plain page, with no warning.
+
 **A link or a saved best always plays the same night, for the same stars.**
 - Only tested: every hour of every storm, every star's mark, and six whole nights down to each bird's last step (link.tests). Two of those are scored in Chromium too, and three stars are won in each storm. Links and saves carry no version, so changing these figures changes what players already have.
 
 **A player's work isn't lost.**
 - Proved: a best is only replaced by a higher score in the same storm, and up to five manners that are loaded into the editor are all kept, in order. Adding, rewriting, removing or moving a manner loses no other.
-- Only tested: reading and writing links and saves, that only an edit changes the saved manners, and that one tab doesn't erase another's edits.
+- Only tested: reading and writing saves, that only an edit changes the saved manners, and that one tab doesn't erase another's edits.
 
 It's proved too that when one manner is said to hide another, it fits whenever the other does. The stories, the hints and all that's drawn are only tested.
 
@@ -84,7 +88,8 @@ It's all in site/src, with tests beside it.
 | Part | Files |
 |-|-|
 | The simulation, from the ground up | hex, ice, wind, storms, warmth, senses, manners, footwork, shuffle, colony, night |
-| What the simulation is proved to match, which is never run | fair_play, no_harm, one_piece, true_record, and their lemmas in proofs/ |
+| What the simulation is proved to match, which is never run | fair_play, no_harm, one_piece, true_record |
+| Lemmas, for those and for link | proofs/ |
 | Other plain functions | rulebook, rating, records, names, story, advice, link |
 | The picture | point, scene, arrows, heat, paint_birds, paint_weather |
 | The page's state | draft, blizzard, saved |

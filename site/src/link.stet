@@ -50,6 +50,14 @@ fn decode_rule(text: Str) -> Rule? {
   }
 }
 
+pub proof fn opens_as_it_was_shared(storm: Storm, rules: [Rule], text: Str) {
+  require rules.size <= 5 and text == encode(storm, rules)
+  claim decode(text) is some((chosen, listed)) and chosen == storm and listed == rules
+
+  parts_of_a_link(storm, rules)
+  parts_read_back(storm, rules, text.split('/').list()[1..])
+}
+
 pub proof fn is_refused_if_cut(storm: Storm, rules: [Rule], kept: Str, lost: Str) {
   require rules.size <= 5 and kept + lost == encode(storm, rules) and not lost.is_empty()
   claim decode(kept) is none
@@ -59,5 +67,37 @@ pub proof fn is_refused_if_cut(storm: Storm, rules: [Rule], kept: Str, lost: Str
   parts = kept.split('/').list()
   if rules.size > 0 and parts.size == rules.size + 2 {
     half_a_rule_is_refused(rules[rules.size - 1], parts[parts.size - 1], lost.bytes)
+  }
+}
+
+// The older form is written out, since it has to stay as it is whatever becomes of `encode`.
+pub proof fn an_older_link_still_opens(storm: Storm, rules: [Rule], text: Str) {
+  require rules.size <= 5
+    and text
+      == storm.name
+        + rules.map(rule => "/{rule.feeling.name}-{rule.place.name}-{rule.action.name}").join("")
+  claim decode(text) is some((chosen, listed)) and chosen == storm and listed == rules
+
+  parts_of_the_rules(storm.name.bytes, rules)
+  parts_read_back(storm, rules, text.split('/').list())
+}
+
+// A link that opens is a whole one, or else an older one that lacks just its number.
+pub proof fn nothing_else_opens(text: Str) {
+  claim if decode(text) is some((storm, rules)) {
+    rules.size <= 5
+      and (text == encode(storm, rules) or "{rules.size}/{text}" == encode(storm, rules))
+  }
+
+  (storm, rules) = decode(text) else return
+  parts = text.split('/').list()
+  start = parts.size - rules.size
+  prove every at, rule in rules { parts[start + at] == encode_rule(rule) }
+  parts_of_a_link(storm, rules)
+  if start == 2 {
+    same_parts(text.bytes, encode(storm, rules).bytes)
+  } else {
+    parts_join("{rules.size}".bytes, '/', text.bytes)
+    same_parts("{rules.size}/{text}".bytes, encode(storm, rules).bytes)
   }
 }

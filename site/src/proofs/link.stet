@@ -36,6 +36,16 @@ proof fn parts_of_a_link(storm: Storm, rules: [Rule]) {
   parts_join("{rules.size}".bytes, '/', storm.name.bytes)
 }
 
+proof fn parts_read_back(storm: Storm, rules: [Rule], parts: [Str]) {
+  require rules.size <= 5 and parts.size == rules.size + 1 and parts[0] == storm.name
+  require every at, rule in rules { parts[at + 1] == encode_rule(rule) }
+  claim decode_parts(parts) is some((chosen, listed)) and chosen == storm and listed == rules
+
+  prove every at in 1..parts.size { decode_rule(parts[at]) == rules[at - 1] } by {
+    a_rule_reads_back(rules[at - 1])
+  }
+}
+
 // A cut either loses a whole part or shortens the last one.
 proof fn parts_before_a_cut(kept: [u8], lost: [u8]) {
   spec short = kept.parts('/')
@@ -43,4 +53,12 @@ proof fn parts_before_a_cut(kept: [u8], lost: [u8]) {
   claim 1 <= short.size <= long.size
   claim short[..short.size - 1] == long[..short.size - 1]
   claim if short.size == long.size { long[long.size - 1] == short[short.size - 1] + lost }
+}
+
+proof fn same_parts(a: [u8], b: [u8]) {
+  require a.parts('/') == b.parts('/')
+  claim a == b
+
+  parts_rejoin(a, a.parts('/'), ['/'])
+  parts_rejoin(b, b.parts('/'), ['/'])
 }
