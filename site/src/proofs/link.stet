@@ -33,7 +33,6 @@ proof fn parts_of_a_link(storm: Storm, rules: [Rule]) {
     == ["{rules.size}".bytes, storm.name.bytes] + rules.map(rule => encode_rule(rule).bytes)
 
   parts_of_the_rules("{rules.size}/{storm.name}".bytes, rules)
-  parts_join("{rules.size}".bytes, '/', storm.name.bytes)
 }
 
 proof fn parts_read_back(storm: Storm, rules: [Rule], parts: [Str]) {
