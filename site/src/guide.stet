@@ -41,9 +41,13 @@ pub view GuideButton() {
 view Guide() {
   <p>
     "Every {minutes_in_a_turn} minutes, each penguin acts on the first manner that fits. "
-    "It knows only its own warmth, the wind that reaches it, and the birds that it's touching. "
+    "It knows only its own warmth, the wind, and the birds that it's touching. "
     "It's " <b>"inside"</b> " when it touches six, and " <b>"in the wind"</b>
     " when {windy_from} km/h or more gets through."
+  </p>
+  <p>
+    "Every bird knows at once which way the wind blows, even deep inside. It feels a change in the "
+    "wind's strength a turn later, and a sheltered bird later still."
   </p>
   <dl>
     for choice in Action.all {
@@ -52,7 +56,8 @@ view Guide() {
     }
   </dl>
   <p>
-    "A walker feels its way along the edge for up to {longest_walk} steps. It stops at the first "
+    "On the edge, \"downwind\" and \"upwind\" only set a walker's first step. It then follows the "
+    "edge, and may end up on any side. It goes up to {longest_walk} steps, and stops at the first "
     "spot that's snugger than its own, or else comes back. It won't set out if it's wedged in, or "
     "if leaving could split the huddle. Moving costs a little heat."
   </p>

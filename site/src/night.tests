@@ -1,4 +1,5 @@
 import ./hex { Spot }
+import ./wind
 
 const walk = Rule { feeling: :chilled, place: :anywhere, action: :walk_downwind }
 const share = Rule { feeling: :too_warm, place: :anywhere, action: :make_room }
@@ -39,6 +40,23 @@ test "each turn has the storm's wind, and starts where the last one ended" {
     for bird, entry in night.frames[turn].entries {
       earlier = night.frames[turn - 1].entries[bird]
       expect entry.from == earlier.spot and entry.felt.warmth == earlier.warmth
+    }
+  }
+}
+
+test "as the guide says, birds know the wind's heading at once, and feel its strength later" {
+  night = Night(:white_howl, [walk, share])
+  (before, lull, after) = (night.frames[44], night.frames[45], night.frames[46])
+  expect storms.clock(45) == "21:00" and (before.gale.speed, lull.gale.speed) == (130, 35)
+  expect lull.gale.heading != before.gale.heading
+  expect lull.entries.all(entry => entry.felt.wind.heading == lull.gale.heading)
+  expect night.frames[45..48].map(frame => frame.entries.count(entry => entry.felt.is_in_wind()))
+    == [42, 23, 0]
+
+  // Those that still feel the gale a turn later all have a bird to windward.
+  for entry in after.entries.filter(entry => entry.felt.is_in_wind()) {
+    expect any side in 0..6 {
+      wind.exposure(side, lull.gale.heading) > 0 and entry.felt.touch[side] is not none
     }
   }
 }
