@@ -10,7 +10,7 @@ pub table Hint | text: Str {
   nobody_moved | "Nobody moved all night. A cold bird has to walk, or push toward one that makes room."
   all_in_vain  | "Every walker found nowhere snugger, and came back. Send other birds, or another way."
   no_way_in    | "Nobody was let in. A swap takes two manners: one to walk or push, and one to make room."
-  few_let_in   | "Few birds were let in. Look at the color of the second row. Would those birds make room?"
+  few_let_in   | "Few birds were let in. Look at the color of the birds just inside the edge. Would those birds make room?"
   strung_out   | "All that walking stretched the huddle thin, and a thin huddle has more edge. Send fewer walkers."
   no_walkers   | "Birds are trading places, but nobody walks. One that's stuck on the front could go round."
   close        | "The warmth is moving. Read the coldest bird's story, and look for where it got stuck."

@@ -23,7 +23,7 @@ pub view Biography(record: Night, bird: Bird) {
         <h2>"The long night of {names.full(bird)}"</h2>
       </hgroup>
       <dl>
-        <div><dt>"Comfort"</dt><dd>"{record.comfort(bird)}"</dd></div>
+        <div><dt>"Average comfort"</dt><dd>"{record.comfort(bird)}"</dd></div>
         <div>
           <dt>"Inside"</dt><dd>{story.duration(@life.count(entry => entry.felt.is_inside()))}</dd>
         </div>

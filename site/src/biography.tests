@@ -63,3 +63,15 @@ test "a bird that gets inside in the last turn isn't said to have never got in" 
   run_to_dawn(tab)
   expect text(tab, "#story li p").contains("waits for a turn inside. It only comes with the dawn.")
 }
+
+test "the night's comfort is told apart from a moment's, and the hint says which birds to look at" {
+  set_time_limit(2m)
+  tab = open_page("/#turncoat/freezing-on_edge-walk_downwind/cozy-inside-make_room")
+  run_to_dawn(tab)
+  expect text(tab, "#story dl > :first-child > *") == "Average comfort | 32"
+  expect text(tab, "#story li > *")
+    .contains("04:28 | This is the worst of it. Ingrid is freezing, and comfort is down to 0. |")
+  expect text(tab, ".field-note")
+    == "Few birds were let in. Look at the color of the birds just inside the edge. "
+      + "Would those birds make room?"
+}

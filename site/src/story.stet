@@ -119,7 +119,7 @@ fn lowest_point(name: Str, life: [Entry]) -> Chapter? {
   lowest = try warmths.min()
   if lowest >= chilled_below { return none }
   turn = try warmths.find(lowest)
-  state = "{Band.of(lowest).label}, with a comfort of {warmth.comfort(lowest)}"
+  state = "{Band.of(lowest).label}, and comfort is down to {warmth.comfort(lowest)}"
   Chapter { turn, text: "This is the worst of it. {name} is {state}." }
 }
 

@@ -43,7 +43,7 @@ test "an eventful night is told in order" {
     "2 Bo steps aside to let Mabel Waddles by.",
     "3 The longest wait begins: 16 min on the edge, without a break.",
     "3 The wind shifts, and catches Bo from the east.",
-    "5 This is the worst of it. Bo is freezing, with a comfort of 10.",
+    "5 This is the worst of it. Bo is freezing, and comfort is down to 10.",
     "6 Bo sets off on a first walk, and finds a snugger spot 3 steps away.",
     "7 The sun comes up. Bo is shivering, but still standing.",
   ]
@@ -60,7 +60,7 @@ test "a bird that's shut out all night" {
   expect told([moment(false, 0, speed: 60), moment(false, 0, speed: 60)]) == [
     "0 Dusk finds Bo on the windward edge, with nothing to hide behind.",
     "0 Bo waits for a turn inside. It never comes.",
-    "1 This is the worst of it. Bo is freezing, with a comfort of 0.",
+    "1 This is the worst of it. Bo is freezing, and comfort is down to 0.",
     "2 The sun comes up. Bo is too cold to look up.",
   ]
 }
@@ -69,7 +69,12 @@ test "a bird that's coldest at dusk has its worst moment then" {
   var first = moment(false, 3500)
   first.felt.warmth = 2400
   expect told([first, moment(false, 7000)])
-    .has("0 This is the worst of it. Bo is freezing, with a comfort of 10.")
+    .has("0 This is the worst of it. Bo is freezing, and comfort is down to 10.")
+}
+
+test "a bird that never freezes has its own state and comfort at its worst" {
+  expect told([moment(false, 4400), moment(false, 7000)])
+    .has("1 This is the worst of it. Bo is chilled, and comfort is down to 60.")
 }
 
 test "a bird that's warm all night has no low point" {
