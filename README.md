@@ -14,41 +14,29 @@ It's written in Stet, whose pages are experimental. It has only been tried in Ch
 1. Choose one of the four storms. The arrows over the timeline are its forecast.
 2. Edit the manners, and drag them into order. The field guide says what each action does.
 3. Run the blizzard. Pause it, wind it back or skip to dawn, and pick a bird, by a click or the arrow keys, to see what it's doing and why.
-4. Read what went wrong for the coldest bird, and try again. Each storm has three stars to win.
+4. Read what went wrong for the coldest bird, and try again. Each storm has three stars to win, and only a night that reaches dawn sets a record.
 
-The browser keeps your manners and your best scores, the same in every tab. Nothing in a night is random, so a shared link plays the same night for a friend. Manners from a link or a best are only borrowed: until you edit them, Undo or a reload brings back your own.
+The browser keeps your manners and your best scores, the same in every tab. Nothing in a night is random, so a shared link plays the same night for a friend. Manners from a link or a best are only borrowed: until you edit them, Undo or a reload brings back your own. Editing them replaces your own, as the page warns, and removing a manner can't be undone.
 
 A shared link gives its number of manners first, as one digit from 0 to 5: `#2/turncoat/chilled-anywhere-walk_downwind/too_warm-anywhere-make_room`. It opens only if a storm and exactly that many whole manners follow. Otherwise the page says that the link is damaged, and nothing else changes. Older links, which begin with a storm's name, still open, but they can't be checked for a cut: one that's cut just after its storm or a manner opens as a shorter list.
-
-## Questions for the owner
-
-Settle the first four before a release. Changing any of the first three changes the nights or the scores behind links and saved bests.
-
-1. **Should "walk downwind" be able to end upwind?** It only sets the first step, and the walker then follows the edge. With the starting manners in First Snow, 66 of 1,228 walks end upwind of where they began. A walker could turn back instead.
-2. **Is the wind local enough?** A bird knows the gale's heading at once, even where no wind reaches it, but feels its speed a turn late. As White Howl drops to 35 km/h, 42 birds with the starting manners act on being "in the wind", and 23 still do a turn later. Both could come from the wind that reaches the bird now.
-3. **Is the coldest bird the one that lost most comfort?** Comfort stops at 0 and at 100, so in 261 of 960 nights that were tried, another bird had less warmth on average. Warmth could set the score, or just break ties, which go by number now.
-4. **Should links carry a version and an end mark?** Without a version, retuning changes old links silently. Without an end mark, a link that's cut just after a storm or a manner opens as a shorter list, with no warning.
-5. **Is one saved list enough?** Editing borrowed manners replaces your own, after a warning, and removing a manner can't be undone. The page could keep a history.
-6. **Should a night that's left before dawn set a record?** It doesn't, though its score has been worked out.
-7. **May birds be drawn overlapping?** They never share a spot, but some pictures cross partway through 105 of the starting night's 180 turns. And a walk that turns back costs heat but isn't drawn. Moves could be drawn in their real order.
 
 ## The rules that it keeps
 
 What's proved holds for every turn of every storm, with any manners.
 
 **Each penguin acts on its first matching rule.**
-- Proved: the rule that's picked is the first that matches, and each feeling and each place fits just the birds that it should. Every bird gets one go in a turn. Unless it has already given way, it then swaps if its rule wants a place that's on offer, and takes the best such place. Failing that, if its rule walks and it has one to four neighbors in a row, it sets out the way that the rule says. It stops at the first snugger spot within 20 steps, and comes back if it runs out of steps or comes full circle.
+- Proved: the rule that's picked is the first that matches, and each feeling and each place fits just the birds that it should. Every bird gets one go in a turn. Unless it has already given way, it then swaps if its rule wants a place that's on offer, and takes the best such place. Failing that, if its rule walks and it has one to four neighbors in a row, it takes its first step the way that the rule says. It stops at the first snugger spot within 20 steps, and comes back if it runs out of steps or comes full circle.
 - Proved too: a bird makes no other kind of move, and one whose rule says to stand still keeps its spot. No bird goes without a swap while a place beside it that it wanted is on offer all turn.
 - Only tested: that a rule matches when both its feeling and its place fit, the words that the page has for each choice, the warmth at which each feeling begins, how snug a spot feels, which of two equally good ways is taken, that a walker turns as tightly as it can, and who goes first.
 
 **It uses only its own warmth, the local wind and touching neighbors.**
 - Proved: a rule is picked from just the bird's warmth, the wind that reaches it, and the warmth of the birds that the record has on the six spots around it. At each step, a walker is told of just the birds around the spot that it has reached. Two birds that swap were touching, and a walk goes one spot at a time. footwork.stet chooses the steps from those facts and the wind's heading, and is never given the ice.
-- Only tested: how much wind gets through the crowd.
+- Only tested: how much wind gets through the crowd, and how soon.
 
 **Two birds never occupy one spot, and the huddle stays in one piece.**
 - Proved: every move keeps both true, and both are true of the record of every turn. A walk counts as one move.
 - Checked at run time: that they're true of the round huddle that a night starts from.
-- Birds move one after another but are drawn moving together, so their pictures can cross partway through a turn.
+- Birds move one after another but are drawn moving together, so their pictures may cross partway through a turn. A walk that turns back costs heat, but isn't drawn.
 
 **The score comes from the worst-off bird, with none omitted.**
 - Proved: the score is one bird's comfort, averaged over all 180 turns and rounded down, and none of the 300 had less. Being colder in a turn never gives more comfort. The life that a story is told from is that bird's own record. The roll call's list has every bird, in order of comfort, and begins with the bird that the night names as coldest, even in a tie.
@@ -63,7 +51,8 @@ What's proved holds for every turn of every storm, with any manners.
 - Only tested: that the page copies that text, loads what it reads, and changes nothing when it gives the warning. A link that's cut at the # or just after it opens the plain page, with no warning.
 
 **A link or a saved best always plays the same night, for the same stars.**
-- Only tested: every hour of every storm, every star's mark, and six whole nights down to each bird's last step (link.tests). Two of those are scored in Chromium too, and three stars are won in each storm. Links and saves carry no version, so changing these figures changes what players already have.
+- Only tested: every hour of every storm, every star's mark, and six whole nights down to each bird's last step (link.tests). Two of those are scored in Chromium too, and three stars are won in each storm.
+- The four storms, their stars and the sums for heat are fixed for good, so neither links nor saves need a version.
 
 **A player's work isn't lost.**
 - Proved: a best is only replaced by a higher score in the same storm, and up to five manners that are loaded into the editor are all kept, in order. Adding, rewriting, removing or moving a manner loses no other.
@@ -76,9 +65,11 @@ The proofs say nothing of a call that panics, and it isn't proved that none does
 ## What the brief left open
 
 - A bird that no manner fits stands still.
-- Comfort runs from 0 to 100, and being too warm neither adds to it nor takes from it. "The coldest bird" and "the worst-off bird" both mean the one that lost most comfort to the cold. No bird dies or drops out.
+- Comfort runs from 0 to 100, and being too warm neither adds to it nor takes from it. "The coldest bird" and "the worst-off bird" both mean the one with least comfort over the night, even if another had less warmth on average. No bird dies or drops out.
 - Birds are compared before their comfort is rounded, and an exact tie for coldest goes to the one with the lowest number.
 - A turn is four minutes, in which a walker can feel its way up to 20 steps along the edge. It remembers how its own spot felt, and comes back if it finds none snugger. With one step to a turn, walkers jammed or scattered, and walking downwind hardly ever helped.
+- On the edge, "downwind" and "upwind" only set a walker's first step. It then follows the edge and may end up on any side, so a downwind walk can end upwind.
+- Every bird knows at once which way the wind blows, even deep inside. It feels a change in the wind's strength a turn later, and a sheltered bird later still. So a bird can be "in the wind" just after the storm has dropped below 40 km/h.
 - The ice has no edges. The huddle marches, and the camera follows it.
 
 ## The code
