@@ -48,7 +48,8 @@ What's proved holds for every turn of every storm, with any manners.
 
 **A shared link opens with just the sender's storm and manners, or not at all.**
 - Proved: the text after the # reads back as the storm and the manners that it was written from, and is refused if it's cut anywhere. An older link reads as the storm and the manners that it names. No other text is accepted.
-- Only tested: that the page copies that text, loads what it reads, and changes nothing when it gives the warning. A link that's cut at the # or just after it opens the plain page, with no warning.
+- Only tested: that the page copies that text, loads what it reads, and changes nothing when it gives the warning.
+- A link that has lost everything after its # is just the page's address, so it gets no warning.
 
 **A link or a saved best always plays the same night, for the same stars.**
 - Only tested: every hour of every storm, every star's mark, and six whole nights down to each bird's last step (link.tests). Two of those are scored in Chromium too, and three stars are won in each storm.
