@@ -15,10 +15,20 @@ It's written in Stet, whose pages are experimental. It has only been tried in Ch
 2. Edit the manners, and drag them into order. The field guide says what each action does.
 3. Run the blizzard. Pause it, wind it back or skip to dawn, and pick a bird, by a click or the arrow keys, to see what it's doing and why.
 4. Read what went wrong for the coldest bird, and try again. Each storm has three stars to win, and only a night that reaches dawn sets a record.
+5. Compare your tries in the notebook. "Try all four storms" takes the editor's manners to dawn in every storm without playing the nights, and those count for bests and stars too.
 
-The browser keeps your manners and your best scores, the same in every tab. Nothing in a night is random, so a shared link plays the same night for a friend. Manners from a link or a best are only borrowed: until you edit them, Undo or a reload brings back your own. Editing them replaces your own, as the page warns, and removing a manner can't be undone.
+The browser keeps your manners, your best scores and your notebook, the same in every tab. Nothing in a night is random, so a shared link plays the same night for a friend. Manners from a link, a best or a try are only borrowed: until you edit them, Undo or a reload brings back your own. Editing them moves your own to the notebook, as the page warns. Removing a manner can't be undone.
 
 A shared link gives its number of manners first, as one digit from 0 to 5: `#2/turncoat/chilled-anywhere-walk_downwind/too_warm-anywhere-make_room`. It opens only if a storm and exactly that many whole manners follow. Otherwise the page says that the link is damaged, and nothing else changes. Older links, which begin with a storm's name, still open, but they can't be checked for a cut: one that's cut just after its storm or a manner opens as a shorter list.
+
+### The notebook
+
+- A try is one list of manners, even an empty one, and the same manners in the same order are the same try. Tries are numbered from 1, and no number is reused. When a night reaches dawn, its score goes into the try for the manners that it ran with.
+- A try shows its score and stars in each storm, or a blank, and the lowest as "Worst" once it has all four. The highest score in each storm is marked, ties included, and so is the try that matches the editor.
+- The highest number comes first. Ordered by a storm or by Worst, the highest score comes first, blanks come last, and ties go by highest number.
+- Choosing a score or a blank borrows that try's manners, and plays that storm from dusk.
+- It holds 30 tries, of which 20 can be pinned. To make room it drops the one that was last run or put there longest ago, but never one that's pinned or whose manners are a storm's saved best.
+- Bests from before there was a notebook are its first tries, in the order of the storms. A saved notebook that can't be read starts again from the bests.
 
 ## The rules that it keeps
 
