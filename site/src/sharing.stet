@@ -55,7 +55,7 @@ task open_link {
     blizzard.choose(storm)
     draft.borrow(rules, "Shared manners loaded.")
   } else {
-    toasts.show("That link is damaged, so your own manners are still here.", kind: :warning)
+    toasts.show("That link is damaged, so nothing was loaded.", kind: :warning)
   }
 
   // Otherwise a reload would open the link again, over the player's edits.

@@ -3,7 +3,7 @@ import ./helpers { choose_storm, open_page, run_to_dawn, text, written }
 
 with test_tabs
 
-const damaged = "That link is damaged, so your own manners are still here."
+const damaged = "That link is damaged, so nothing was loaded."
 const starter: List<Text> = ["chilled anywhere walk_downwind", "too_warm anywhere make_room"]
 
 // What follows the # in the link that was last copied.
@@ -179,4 +179,11 @@ test "if the browser won't copy the link, a keyboard can" with Copier = NoClipbo
   expect tab.value("Copy this link").ends_with("/#1/carousel/cozy-inside-circle")
   tab.press("escape")
   expect tab.is_focused("Share these manners")
+}
+
+test "a damaged link leaves borrowed manners on show, and doesn't call them the player's own" {
+  set_time_limit(2m)
+  tab = open_page("/#1/carousel/cozy-inside-circle")
+  tab.visit("/#2/turncoat/cozy-inside-circle")
+  expect tab.is_visible(damaged) and written(tab) == ["cozy inside circle"]
 }
