@@ -28,7 +28,7 @@ pub view Verdict(record: Night) {
 fn read_story(bird: Bird) {
   blizzard.follow(bird)
   Window.focus("story")
-  Window.scroll_into_view("story")
+  Window.scroll_to("story")
 }
 
 pub view Stars(count: Int) {

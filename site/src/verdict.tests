@@ -29,3 +29,13 @@ test "a score stays with the manners and the storm that earned it" {
   run_to_dawn(tab)
   expect text(tab, ".score b, .verdict h2") == "62 | The warmth gets shared"
 }
+
+test "on a phone, a story that's taller than the window is shown from its heading" {
+  set_time_limit(2m)
+  tab = open_page("/#turncoat/freezing-on_edge-walk_downwind/cozy-inside-make_room")
+  tab.resize(360, 740)
+  run_to_dawn(tab)
+  tab.click("Read the story")
+  expect tab.bounding_box(css("#story")).height > 740.0
+  expect 0.0 <= tab.bounding_box(css("#story hgroup")).y < 100.0
+}
