@@ -20,7 +20,12 @@
 
 h2 { margin: 0 0 0.5rem; font-size: 1.2rem; }
 
-/* In its usual corner, a toast would cover the button that runs the blizzard. */
-.toasts { --toasts-inset: 0.8rem 1rem auto auto; }
+/* clearing.stet sets how far down a notice goes. On a laptop a toast is over the picture. */
+.toasts { --toasts-inset: var(--notice-top, 9rem) 50% auto auto; }
+#notices { top: var(--notice-top, 9rem); bottom: auto; }
+
+@media (max-width: 1000px) {
+  .toasts { --toasts-inset: var(--notice-top, 9rem) 1rem auto auto; }
+}
 
 html { scroll-padding: 1.5rem; }

@@ -3,6 +3,7 @@ import widgets/tooltips
 import ./biography { Biography }
 import ./blizzard
 import ./caption { Caption }
+import ./clearing
 import ./editor { Editor }
 import ./guide { FieldNote, GuideButton }
 import ./roll_call { RollCall }
@@ -15,8 +16,10 @@ import ./verdict { Verdict }
 with sharing.Copier = sharing.BrowserCopier {}
 
 view Page() {
+  task place_notices { await clearing.keep_notices_clear() }
+
   <main class="dark">
-    <header>
+    <header class="keep-clear">
       <hgroup>
         <h1>"Manners for a Huddle"</h1>
         <p>"Three hundred penguins, one set of rules. You're scored on whoever ends up coldest."</p>

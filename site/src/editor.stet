@@ -57,7 +57,7 @@ pub view Editor() {
         "Add a manner"
       }
     </button>
-    <button class="primary run" on.click={run()}>
+    <button class="primary run keep-clear" on.click={run()}>
       <Icon name={icons.snowflake}/>"Run the blizzard"
     </button>
     <p class="stale" role="status">

@@ -6,7 +6,7 @@ import ./storms { turns_in_a_night, turns_in_an_hour }
 import ./wind { Wind }
 
 pub view Timeline() {
-  <div class="timeline">
+  <div class="timeline keep-clear">
     <PlayButton/>
     <div class="track">
       <Forecast/>
