@@ -1,4 +1,5 @@
 import test_tabs { BrowserTab, css, open_blank_tab }
+import ./manners { Action, Feeling, Place, Rule }
 
 // A low frame rate keeps the waits cheap.
 pub fn open_page(address: Str = "/", browser: Str = "player") -> BrowserTab {
@@ -22,4 +23,10 @@ pub fn written(tab: BrowserTab) -> List<Text> {
   List.filled_by(tab.count(css(".rule")), at => {
     ["feeling", "place", "action"].map(part => tab.value("Manner {at + 1}: {part}")).join(" ")
   })
+}
+
+// A different list of one manner for each number below 240.
+pub fn nth_list(number: Int) -> List<Rule> {
+  (place, feeling) = (Place.all[number % 8], Feeling.all[number / 8 % 5])
+  [Rule { feeling, place, action: Action.all[number / 40] }]
 }

@@ -1,0 +1,116 @@
+import json
+import random
+import ./helpers { nth_list }
+
+fn numbers(book: Notebook) -> List<Int> { book.tries.map(one => one.number).sorted() }
+
+fn run(edit book: Notebook, edit bests: Records, list: Int, storm: Storm, score: Int) {
+  attempt = Best { storm, score, rules: nth_list(list) }
+  bests.offer(attempt)
+  book.record(attempt, bests)
+}
+
+test "the same manners are the same try, but not in another order, and no manners are a try too" {
+  var book = Notebook()
+  lists: List<List<Rule>> = [manners.starter, manners.starter.reversed(), [], manners.starter, []]
+  for rules in lists { book.put(rules, Records {}) }
+
+  expect numbers(book) == [1, 2, 3]
+  expect lists.map(rules => book.find(rules)?.number) == [1, 2, 3, 1, 3]
+}
+
+test "a full notebook drops the oldest try that isn't pinned or a best, and reuses no number" {
+  var book = Notebook(), bests = Records {}
+  for list in 1..=30 {
+    for storm in Storm.all {
+      run(edit book, edit bests, list, storm, if list == 2 { 9 } else { 1 })
+    }
+  }
+
+  expect book.set_pinned(1, true)
+  run(edit book, edit bests, 3, :carousel, 1)
+  run(edit book, edit bests, 31, :carousel, 1)
+  expect numbers(book) == [1, 2, 3] + List.filled_by(27, at => at + 5)
+  run(edit book, edit bests, 4, :carousel, 1)
+  expect numbers(book) == [1, 2, 3] + List.filled_by(27, at => at + 6)
+  expect book.find(nth_list(4))
+    == Try { number: 32, rules: nth_list(4), scores: [none, none, 1, none], is_pinned: false }
+}
+
+test "there's still room with 20 pins and four bests, and a pin beyond 20 is refused" {
+  var book = Notebook(), bests = Records {}
+  for list in 1..=100 {
+    run(edit book, edit bests, list, Storm.all[list % 4], if 21 <= list <= 24 { 9 } else { 1 })
+    expect book.set_pinned(list, true) == (list <= 20)
+  }
+
+  expect numbers(book) == List.filled_by(24, at => at + 1) + [95, 96, 97, 98, 99, 100]
+  expect book.set_pinned(20, true) and book.set_pinned(1, false) and book.set_pinned(100, true)
+}
+
+test "bests are taken in by the order of the storms, and only once" {
+  var book = Notebook(), bests = Records {}
+  bests.offer(Best { storm: :carousel, score: 63, rules: nth_list(2) })
+  bests.offer(Best { storm: :first_snow, score: 57, rules: nth_list(1) })
+  bests.offer(Best { storm: :turncoat, score: 73, rules: nth_list(2) })
+  book.take_in(bests)
+  expect book.tries.map(one => (one.number, one.rules)) == [(1, nth_list(1)), (2, nth_list(2))]
+  expect book.tries.map(one => one.scores) == [[57, none, none, none], [none, 73, 63, none]]
+  book.put([], bests)
+  before = copy book
+  book.take_in(bests)
+  expect book == before
+}
+
+// The ticket's rules, kept with a time for each try in place of an order.
+data ModelTry { list: Int, number: Int, time: Int, scores: Map<Storm, Int>, is_pinned: Bool }
+
+test "a long session agrees with a plain model" (seed: u8) {
+  var dice = random.new(seed), book = Notebook(), bests = Records {}
+  var model = List<ModelTry>(), count = 0, leaders = Map<Storm, (Int, Int)>()
+  for time in 0..300 {
+    (list, storm, deed) = (dice.below(60), Storm.all[dice.below(4)], dice.below(10))
+    if deed < 4 {
+      at = model.find_where(one => one.list == list) else continue
+      wants_pin = deed > 0
+      others = model.count(one => one.is_pinned and one.list != list)
+      expect book.set_pinned(model[at].number, wants_pin) == (not wants_pin or others < 20)
+      model[at].is_pinned = wants_pin and others < 20
+    } else {
+      score = (list * 7 + Int(storm) * 13) % 41
+      is_run = deed < 9
+      if is_run {
+        run(edit book, edit bests, list, storm, score)
+        if score > (leaders.get(storm)?.1 else -1) { leaders[storm] = (list, score) }
+      } else {
+        book.put(nth_list(list), bests)
+      }
+
+      if not model.any(one => one.list == list) {
+        if model.size == 30 {
+          spare =
+            model.filter(one => not one.is_pinned and not leaders.any((_, it) => it.0 == one.list))
+          oldest = spare.map(one => one.time).min()
+          model.retain(one => one.time != oldest)
+        }
+
+        count += 1
+        model.push(ModelTry { list, number: count, time, scores: Map(), is_pinned: false })
+      }
+
+      for edit one in model {
+        if one.list == list { one.time = time }
+        if one.list == list and is_run { one.scores[storm] = score }
+      }
+    }
+
+    expect numbers(book) == model.map(one => one.number)
+  }
+
+  expect json.try_decode<Notebook>(json.encode(book)) == book
+  for one in model {
+    kept = book.find(nth_list(one.list)) else panic("a try is missing")
+    expect kept.number == one.number and kept.is_pinned == one.is_pinned
+    for storm in Storm.all { expect kept.score(storm) == one.scores.get(storm) }
+  }
+}
