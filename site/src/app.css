@@ -32,6 +32,8 @@ hgroup p { margin: 0; }
 
 @media (max-width: 640px) {
   .window { --caption-height: 8rem; }
+  header { gap: 0.4rem 0; }
+  header > :global(button) { gap: 0.25rem; padding-inline: 0.45rem; font-size: 0.78rem; }
 }
 
 @media (max-width: 1000px) {

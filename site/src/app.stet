@@ -11,6 +11,7 @@ import ./sharing { ShareButton }
 import ./stage { Stage }
 import ./storm_picker { StormPicker }
 import ./timeline { Timeline }
+import ./tries { NotebookButton, Tries }
 import ./verdict { Verdict }
 
 with sharing.Copier = sharing.BrowserCopier {}
@@ -24,6 +25,7 @@ view Page() {
         <h1>"Manners for a Huddle"</h1>
         <p>"Three hundred penguins, one set of rules. You're scored on whoever ends up coldest."</p>
       </hgroup>
+      <NotebookButton/>
       <GuideButton/>
       <ShareButton/>
     </header>
@@ -48,6 +50,7 @@ view Page() {
         <Biography record={shown} bird={bird}/>
       </article>
     }
+    <Tries/>
     <toasts.ToastList/>
     <tooltips.Tooltips/>
   </main>

@@ -3,6 +3,7 @@ import ./colony { Colony, Entry, Frame }
 import ./ice { Bird }
 import ./manners { Rule }
 import ./night { Night }
+import ./records { Best }
 import ./saved
 import ./storms { Storm, Turn, turns_in_a_night }
 import ./warmth { Warmth }
@@ -66,10 +67,11 @@ pub fn seek(turns: Int) {
 }
 
 fn set_time(turns: F64) {
+  was_dawn = @is_dawn
   @time = turns.clamp(0.0, F64(turns_in_a_night))
   if @is_dawn {
     @is_playing = false
-    if not @has_ended and @shown is some(shown) { saved.keep_if_best(shown) }
+    if not was_dawn and @shown is some(shown) { saved.keep_scores([Best.of(shown)]) }
     @has_ended = true
   }
 }

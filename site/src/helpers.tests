@@ -30,3 +30,15 @@ pub fn nth_list(number: Int) -> List<Rule> {
   (place, feeling) = (Place.all[number % 8], Feeling.all[number / 8 % 5])
   [Rule { feeling, place, action: Action.all[number / 40] }]
 }
+
+// Reads a try's four scores and its Worst back from the page.
+pub fn try_scores(tab: BrowserTab, number: Int) -> Text {
+  tab.texts(css("#try-{number} :is(.result, .worst) b")).join(" ")
+}
+
+pub fn try_numbers(tab: BrowserTab) -> List<Int> {
+  tab.texts(css(".tries .try-name")).filter_map(name => name.strip_prefix("Try ")?.to_int())
+}
+
+pub const long_link =
+  "/#3/turncoat/freezing-on_edge-walk_downwind/cozy-inside-make_room/anything-anywhere-push_in"

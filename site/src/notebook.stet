@@ -1,4 +1,5 @@
 // The lists of manners that the player has tried, and what each has scored.
+import fields
 import json { Json }
 import ./manners { Rule }
 import ./records { Best, Records }
@@ -10,8 +11,13 @@ pub const most_pins = 20
 // There's a score or a blank for each storm, in the order of the storms.
 pub data Try { key number: Int, rules: List<Rule>, scores: [Int?; 4], is_pinned: Bool }
 pub Try is Json
+pub Try is fields.Fields
 
 pub fn Try.score(self, storm: Storm) -> Int? { @scores[Int(storm)] }
+
+pub fn Try.worst(self) -> Int? {
+  if @scores.has(none) { none } else { @scores.filter_map(score => score).min() }
+}
 
 fn Try.must_stay(self, bests: Records) -> Bool {
   @is_pinned or Storm.all.any(storm => bests.best(storm) is some(best) and best.rules == @rules)
@@ -60,11 +66,14 @@ pub fn Notebook.record(edit self, attempt: Best, bests: Records) {
 }
 
 // Adds each best that's missing, such as one that was saved before there was a notebook.
-pub fn Notebook.take_in(edit self, bests: Records) {
+pub fn Notebook.with_bests(self, bests: Records) -> Notebook {
+  var book = copy self
   for storm in Storm.all {
     best = bests.best(storm) else continue
-    if @find(best.rules)?.score(storm) is none { @record(best, bests) }
+    if book.find(best.rules)?.score(storm) is none { book.record(best, bests) }
   }
+
+  book
 }
 
 // Returns false if the pin is refused, because there are too many.

@@ -53,13 +53,11 @@ test "bests are taken in by the order of the storms, and only once" {
   bests.offer(Best { storm: :carousel, score: 63, rules: nth_list(2) })
   bests.offer(Best { storm: :first_snow, score: 57, rules: nth_list(1) })
   bests.offer(Best { storm: :turncoat, score: 73, rules: nth_list(2) })
-  book.take_in(bests)
+  book = book.with_bests(bests)
   expect book.tries.map(one => (one.number, one.rules)) == [(1, nth_list(1)), (2, nth_list(2))]
   expect book.tries.map(one => one.scores) == [[57, none, none, none], [none, 73, 63, none]]
   book.put([], bests)
-  before = copy book
-  book.take_in(bests)
-  expect book == before
+  expect book.with_bests(bests) == book
 }
 
 // The ticket's rules, kept with a time for each try in place of an order.

@@ -1,10 +1,15 @@
 // The best score in each storm, and the manners that earned it.
 import json { Json }
 import ./manners { Rule }
+import ./night { Night }
 import ./storms { Storm }
 
 pub data Best { storm: Storm, score: Int, rules: List<Rule> }
 pub Best is Json
+
+pub fn Best.of(record: Night) -> Best {
+  Best { storm: record.storm, score: record.score(), rules: record.rules }
+}
 
 pub data Records { bests: List<Best> = [] }
 pub Records is Json

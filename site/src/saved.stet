@@ -2,20 +2,39 @@
 import storage
 import tab
 import ./manners { Rule }
-import ./night { Night }
+import ./notebook { Notebook }
 import ./records { Best, Records }
 
 live draft_slot = storage.slot("huddle.draft", manners.starter)
 live records_slot = storage.slot("huddle.records", Records {})
+live notebook_slot = storage.slot("huddle.notebook", Notebook())
 
 pub live last_draft = @draft_slot.value
 pub live bests = @records_slot.value
+pub live book = @notebook_slot.value.with_bests(@bests)
 
 pub fn keep_draft(rules: List<Rule>) { @draft_slot.set(rules) }
 
-pub fn keep_if_best(record: Night) {
-  attempt = Best { storm: record.storm, score: record.score(), rules: record.rules }
-  @records_slot.change(it => it.offer(attempt))
+// The bests are saved first, so that no tab sees a score that's above its best.
+pub fn keep_scores(attempts: List<Best>) {
+  bring_up_to_date()
+  @records_slot.change(it => {
+    for attempt in attempts { it.offer(attempt) }
+  })
+
+  held = @bests
+  @notebook_slot.change(it => {
+    for attempt in attempts { it.record(attempt, held) }
+  })
+}
+
+// Reads the newest saves, and saves the try of any best that had none. This isn't done on hearing
+// of another tab's best, since that tab is about to save the try itself.
+fn bring_up_to_date() {
+  @records_slot.read_again()
+  @notebook_slot.read_again()
+  held = @bests
+  if @book != @notebook_slot.value { @notebook_slot.change(it => it = it.with_bests(held)) }
 }
 
 // A hidden tab may be put to sleep, and then doesn't hear what the others save.
@@ -23,4 +42,5 @@ task catch_up {
   run while tab.visible
 
   @draft_slot.read_again()
+  bring_up_to_date()
 }

@@ -1,0 +1,62 @@
+section {
+  grid-column: 1 / -1;
+  display: grid;
+  grid-template-columns: minmax(0, 1fr);
+  gap: 0.8rem;
+  padding: clamp(0.75rem, 3vw, 1.4rem);
+  border-radius: 14px;
+  outline: none;
+  background: var(--card);
+}
+
+header { display: flex; flex-wrap: wrap; align-items: end; gap: 0.6rem 2rem; }
+hgroup { flex: 1 1 22rem; }
+h2, p { margin: 0; }
+.no-tries { padding: 1.4rem 1rem; border: 1px dashed #45597d; border-radius: var(--radius); color: #c4d3ea; text-align: center; }
+
+.tries :global(tr) { --row-background: var(--card); }
+.tries :global(tr > *) { padding: 0.5rem 0.3rem; background: var(--row-background); }
+.tries :global(tr > :first-child) { width: 7.5rem; padding-left: 0.6rem; }
+.tries :global(tr > :nth-child(2)) { white-space: normal; }
+.tries :global(tr > :nth-child(n + 3)) { width: 5.6rem; text-align: center; }
+
+ol, li { margin: 0; }
+ol { padding-left: 1.2rem; color: #c4d3ea; }
+li::marker { color: var(--muted-foreground); }
+
+.result {
+  display: grid;
+  place-content: center;
+  justify-items: center;
+  width: 100%;
+  height: 3.2rem;
+  font-size: 0.7rem;
+}
+
+.result b, .worst b { font: 1.3rem/1.2 var(--font-heading); font-variant-numeric: lining-nums; }
+.result small, .worst small { display: none; color: var(--muted-foreground); font-size: inherit; }
+.blank { color: var(--muted-foreground); }
+
+/* Each try becomes a card, with its four scores in a row. */
+@media (max-width: 800px) {
+  .tries :global(:is(table, tbody)) { display: block; min-width: 0; }
+  .tries :global(thead) { display: none; }
+
+  .tries :global(tr) {
+    display: grid;
+    grid-template-columns: repeat(4, minmax(0, 1fr));
+    align-items: center;
+    gap: 0.4rem 0.2rem;
+    height: auto;
+    padding: 0.7rem 0.25rem;
+    border-top: 1px solid var(--border);
+    background: var(--row-background);
+  }
+
+  .tries :global(tbody tr > :nth-child(n)) { display: block; width: auto; height: auto; padding: 0; border: 0; }
+  .tries :global(tr > :first-child) { grid-area: 1 / 1 / 2 / 4; }
+  .tries :global(tr > :nth-child(2)) { grid-column: 1 / -1; }
+  .tries :global(tr > :last-child) { grid-area: 1 / 4; }
+  .result { align-content: start; height: 4.2rem; padding: 0.35rem 0 0; }
+  .result small, .worst small { display: inline; }
+}

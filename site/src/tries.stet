@@ -1,0 +1,92 @@
+// The notebook on the page.
+import icons { Icon }
+import extra/data_table { Column, Query }
+import ./notebook { Try, most_tries }
+import ./rating
+import ./saved
+import ./storms { Storm }
+import ./verdict { Stars }
+
+pub view NotebookButton() {
+  <button class="ghost" on.click={open_notebook()}>
+    <Icon name={icons.notebook_pen}/>"Notebook"
+  </button>
+}
+
+fn open_notebook() {
+  Window.focus("notebook")
+  Window.scroll_to("notebook")
+}
+
+pub view Tries() {
+  <section id="notebook" tabindex="-1">
+    <header>
+      <hgroup>
+        <h2>"Notebook of tries"</h2>
+        <p class="room">
+          "It holds {most_tries} tries, and has {saved.book.tries.size}. To make room, the one "
+          "that was last run or put here longest ago goes, unless it's pinned or holds a best."
+        </p>
+      </hgroup>
+    </header>
+    if saved.book.tries.is_empty() {
+      <p class="no-tries">"No tries yet. Run a night to dawn, and its score is written here."</p>
+    } else {
+      <TryTable/>
+    }
+  </section>
+}
+
+// The table's own sorting goes both ways, so its columns are only drawn.
+fn column(field: Str, label: Str) -> Column { data_table.column(field, label, has_data: false) }
+
+view TryTable() {
+  live columns = [column("try", "Try"), column("manners", "Manners")]
+    + Storm.all.map(storm => column(storm.name, storm.title))
+    + [column("worst", "Worst")]
+
+  live rows = saved.book.tries.sorted_by(one => -one.number)
+  live table =
+    data_table.table(@rows, one => "{one.number}", @columns, Query { page_size: most_tries })
+
+  <data_table.Table table={@table} label="Tries" class="tries" cards={false}>
+    view row(index, row) {
+      <data_table.TableRow
+        id="try-{row.record.number}"
+        table={@table}
+        index={index}
+        row={row}
+        cell={Cell}
+      />
+    }
+  </data_table.Table>
+}
+
+view Cell(one: Try, field: Text) {
+  match field {
+    "try" => <b class="try-name">"Try {one.number}"</b>
+    "manners" => if one.rules.is_empty() {
+      <p>"No manners at all"</p>
+    } else {
+      <ol>
+        for at, rule in one.rules key at { <li>{rule.sentence()}</li> }
+      </ol>
+    }
+    "worst" => if one.worst() is some(worst) {
+      <p class="worst"><small>"Worst "</small><b>"{worst}"</b></p>
+    }
+    else => <Score one={one} storm={Storm.from_name(field) else panic("the rest are storms")}/>
+  }
+}
+
+view Score(one: Try, storm: Storm) {
+  <div class="result">
+    <small>{storm.title}</small>
+    if one.score(storm) is some(score) {
+      <b>"{score}"</b>
+      <Stars count={rating.stars(storm, score)}/>
+    } else {
+      <b class="blank">"–"</b>
+    }
+  </div>
+}
