@@ -22,6 +22,7 @@ fn expect_clear(tab: BrowserTab, window_height: Int) {
     "Play",
     "Skip to dawn",
     "Run the blizzard",
+    "Try all four storms",
   ]
   shown = tab.bounding_boxes(css(".toast, #notices"))
   for notice in shown {

@@ -24,7 +24,9 @@ h2, p { margin: 0; }
 .usage { flex: 1; font-size: 0.75rem; line-height: 1.1; text-align: right; }
 
 .add { border: 1px dashed var(--border); }
-.run { height: 2.9rem; margin-top: 0.3rem; font-size: 1rem; font-weight: 600; }
+.runs { display: flex; flex-wrap: wrap; gap: 0.45rem; margin-top: 0.3rem; }
+.runs :global(button) { flex: 1 1 10rem; height: 2.9rem; padding-inline: 0.4rem; font-weight: 600; }
+.runs .primary { font-size: 1rem; }
 .stale, .borrowed { color: var(--primary); font-size: 0.82rem; }
 .stale { text-align: center; }
 .borrowed button { font-size: inherit; text-decoration: underline; }

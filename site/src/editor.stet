@@ -7,6 +7,7 @@ import ./ice { colony_size }
 import ./manners { Action, Feeling, Place, Rule }
 import ./rulebook { Line, most_rules }
 import ./storms { turns_in_a_night }
+import ./tries { TryAllButton }
 
 // These only mean something while the list is the one that was run.
 live uses: List<Int> = if @is_on_show { @uses_on_show } else { [] }
@@ -57,9 +58,12 @@ pub view Editor() {
         "Add a manner"
       }
     </button>
-    <button class="primary run keep-clear" on.click={run()}>
-      <Icon name={icons.snowflake}/>"Run the blizzard"
-    </button>
+    <div class="runs keep-clear">
+      <button class="primary" on.click={run()}>
+        <Icon name={icons.snowflake}/>"Run the blizzard"
+      </button>
+      <TryAllButton/>
+    </div>
     <p class="stale" role="status">
       if blizzard.shown is not none and not @is_on_show {
         "The night on show used your earlier manners."

@@ -1,4 +1,4 @@
-import test_tabs { BrowserTab, css, open_blank_tab }
+import test_tabs { BrowserTab, css, open_blank_tab, becomes_true }
 import ./manners { Action, Feeling, Place, Rule }
 
 // A low frame rate keeps the waits cheap.
@@ -42,3 +42,8 @@ pub fn try_numbers(tab: BrowserTab) -> List<Int> {
 
 pub const long_link =
   "/#3/turncoat/freezing-on_edge-walk_downwind/cozy-inside-make_room/anything-anywhere-push_in"
+
+pub fn try_all_four(tab: BrowserTab) {
+  tab.click("Try all four storms")
+  expect becomes_true(30s, () => tab.is_visible("Try all four storms"))
+}

@@ -11,6 +11,10 @@ pub fn Best.of(record: Night) -> Best {
   Best { storm: record.storm, score: record.score(), rules: record.rules }
 }
 
+pub fn in_every_storm(rules: [Rule]) -> List<Best> {
+  Storm.all.map(storm => Best.of(Night(storm, rules)))
+}
+
 pub data Records { bests: List<Best> = [] }
 pub Records is Json
 

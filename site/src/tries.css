@@ -14,7 +14,7 @@ hgroup { flex: 1 1 22rem; }
 h2, p { margin: 0; }
 .no-tries { padding: 1.4rem 1rem; border: 1px dashed #45597d; border-radius: var(--radius); color: #c4d3ea; text-align: center; }
 
-.tries :global(tr) { --row-background: var(--card); }
+.tries :global(tr) { --row-background: var(--card); outline-offset: -2px; }
 .tries :global(tr > *) { padding: 0.5rem 0.3rem; background: var(--row-background); }
 .tries :global(tr > :first-child) { width: 7.5rem; padding-left: 0.6rem; }
 .tries :global(tr > :nth-child(2)) { white-space: normal; }

@@ -1,8 +1,11 @@
 // The notebook on the page.
 import icons { Icon }
+import worker
 import extra/data_table { Column, Query }
+import ./draft
 import ./notebook { Try, most_tries }
 import ./rating
+import ./records
 import ./saved
 import ./storms { Storm }
 import ./verdict { Stars }
@@ -18,6 +21,25 @@ fn open_notebook() {
   Window.scroll_to("notebook")
 }
 
+pub view TryAllButton() {
+  <button aria-busy={try_all.running} on.click={try_all()}>
+    if try_all.running { "Trying all four…" } else { "Try all four storms" }
+  </button>
+}
+
+action try_all() {
+  skip if running
+
+  rules = copy draft.rules
+
+  // Four nights take a second or more, so the page only does them itself if no worker will load.
+  attempts = await worker.run(() => records.in_every_storm(rules))
+  saved.keep_scores(attempts else records.in_every_storm(rules))
+  tried = saved.book.find(rules) else panic("these manners were just recorded")
+  Window.focus("try-{tried.number}")
+  Window.scroll_into_view("try-{tried.number}")
+}
+
 pub view Tries() {
   <section id="notebook" tabindex="-1">
     <header>
@@ -30,7 +52,9 @@ pub view Tries() {
       </hgroup>
     </header>
     if saved.book.tries.is_empty() {
-      <p class="no-tries">"No tries yet. Run a night to dawn, and its score is written here."</p>
+      <p class="no-tries">
+        "No tries yet. Run a night to dawn or try all four storms, and the scores are written here."
+      </p>
     } else {
       <TryTable/>
     }
@@ -53,6 +77,7 @@ view TryTable() {
     view row(index, row) {
       <data_table.TableRow
         id="try-{row.record.number}"
+        tabindex="-1"
         table={@table}
         index={index}
         row={row}

@@ -1,5 +1,5 @@
-import test_tabs { css }
-import ./helpers { open_page, text, try_numbers, try_scores }
+import test_tabs { BrowserTab, css, wait }
+import ./helpers { long_link, open_page, text, try_all_four, try_numbers, try_scores, written }
 
 with test_tabs
 
@@ -14,6 +14,10 @@ test "the header leads to the notebook, which says what it holds and how to fill
   expect text(tab, ".no-tries").contains("Run a night to dawn")
 }
 
+fn on_show(tab: BrowserTab) -> Text {
+  text(tab, ".clock, .score b, [role=tab][aria-selected=true], #story h2")
+}
+
 test "tries are written down as the player goes" {
   set_time_limit(2m)
   tab = open_page()
@@ -26,4 +30,34 @@ test "tries are written down as the player goes" {
   expect tab.count(css("#try-1 .won")) == 1
   expect text(tab, "#try-1 li")
     == "When chilled or colder, anywhere: walk downwind | When too warm, anywhere: make room"
+
+  own = written(tab)
+  try_all_four(tab)
+  expect try_scores(tab, 2) == "75 62 34 25 25"
+  expect List.filled_by(4, at => tab.count(css("[role=tab]:nth-of-type({at + 1}) .won")))
+    == [2, 2, 1, 1]
+  expect on_show(tab) == "06:00 | 57 | First Snow | The long night of Una Waddles"
+  try_all_four(tab)
+  expect try_numbers(tab) == [2, 1]
+
+  tab.visit(long_link)
+  try_all_four(tab)
+  expect try_scores(tab, 3) == "72 73 63 45 45"
+  tab.reload()
+  expect try_numbers(tab) == [3, 2, 1] and written(tab) == own and not tab.is_visible("Undo")
+}
+
+test "all four storms take the manners as they were at the press, and then show their try" {
+  set_time_limit(2m)
+  tab = open_page()
+  tab.resize(360, 740)
+  tab.click("Run the blizzard")
+  tab.press_in("Try all four storms", "enter")
+  expect tab.attribute("Trying all four…", "aria-busy") == "true" and try_numbers(tab).is_empty()
+  tab.store(:local, "huddle.draft", "[]")
+  wait(1s)
+  expect try_scores(tab, 1) == "57 21 23 18 18" and written(tab).is_empty()
+  row = tab.bounding_box(css("#try-1"))
+  expect tab.is_focused(css("#try-1")) and 0.0 <= row.y and row.y + row.height <= 740.0
+  expect tab.is_visible("Pause") and not tab.overflows_horizontally(css("html, .tries"))
 }
