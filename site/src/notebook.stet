@@ -42,6 +42,27 @@ pub fn Notebook.new() -> Notebook { Notebook { tries: [], next_number: 1 } }
 
 pub fn Notebook.find(self, rules: [Rule]) -> Try? { @tries.first_where(one => one.rules == rules) }
 
+pub fn Notebook.highest(self, storm: Storm) -> Int? {
+  @tries.filter_map(one => one.score(storm)).max()
+}
+
+pub type Order = number | storm(Storm) | worst
+
+fn Try.figure(self, order: Order) -> Int? {
+  match order {
+    :number => @number
+    :storm(storm) => @score(storm)
+    :worst => @worst()
+  }
+}
+
+// The highest comes first and blanks come last. A tie goes to the highest number.
+pub fn Notebook.in_order(self, order: Order) -> List<Try> {
+  @tries
+    .sorted_by(one => (one.figure(order) is not none, one.figure(order) else 0, one.number))
+    .reversed()
+}
+
 // Makes these manners the latest try, and adds them with four blanks if they're new.
 pub fn Notebook.put(edit self, rules: [Rule], bests: Records) {
   if @tries.find_where(one => one.rules == rules) is some(at) {

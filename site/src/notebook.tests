@@ -112,3 +112,15 @@ test "a long session agrees with a plain model" (seed: u8) {
     for storm in Storm.all { expect kept.score(storm) == one.scores.get(storm) }
   }
 }
+
+test "a zero is a score, so it counts as the Worst and comes before a blank" {
+  var book = Notebook(), bests = Records {}
+  for storm in Storm.all { run(edit book, edit bests, 1, storm, Int(storm)) }
+  for list in [2, 3, 2] { run(edit book, edit bests, list, :turncoat, 5) }
+  book.put([], bests)
+  expect book.in_order(:number).map(one => one.worst()) == [none, none, none, 0]
+  expect book.in_order(:worst).map(one => one.number) == [1, 4, 3, 2]
+  expect book.in_order(:storm(:first_snow)).map(one => one.number) == [1, 4, 3, 2]
+  expect book.in_order(:storm(:turncoat)).map(one => one.number) == [3, 2, 1, 4]
+  expect Storm.all.map(storm => book.highest(storm)) == [0, 5, 2, 3]
+}

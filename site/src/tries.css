@@ -12,13 +12,19 @@ section {
 header { display: flex; flex-wrap: wrap; align-items: end; gap: 0.6rem 2rem; }
 hgroup { flex: 1 1 22rem; }
 h2, p { margin: 0; }
+label { display: flex; align-items: center; gap: 0.6rem; white-space: nowrap; }
+select { width: auto; border-color: #45597d; }
 .no-tries { padding: 1.4rem 1rem; border: 1px dashed #45597d; border-radius: var(--radius); color: #c4d3ea; text-align: center; }
 
 .tries :global(tr) { --row-background: var(--card); outline-offset: -2px; }
+.tries :global(tr[aria-current]) { --row-background: #19304f; }
 .tries :global(tr > *) { padding: 0.5rem 0.3rem; background: var(--row-background); }
 .tries :global(tr > :first-child) { width: 7.5rem; padding-left: 0.6rem; }
 .tries :global(tr > :nth-child(2)) { white-space: normal; }
 .tries :global(tr > :nth-child(n + 3)) { width: 5.6rem; text-align: center; }
+
+.name { display: flex; flex-wrap: wrap; align-items: center; gap: 0.2rem 0.4rem; }
+.badge { background: #8cdcf5; color: #08202b; }
 
 ol, li { margin: 0; }
 ol { padding-left: 1.2rem; color: #c4d3ea; }
@@ -35,6 +41,8 @@ li::marker { color: var(--muted-foreground); }
 
 .result b, .worst b { font: 1.3rem/1.2 var(--font-heading); font-variant-numeric: lining-nums; }
 .result small, .worst small { display: none; color: var(--muted-foreground); font-size: inherit; }
+.highest b { display: flex; align-items: center; gap: 0.2rem; color: var(--primary); }
+.highest b :global(svg) { width: 0.9rem; height: 0.9rem; }
 .blank { color: var(--muted-foreground); }
 
 /* Each try becomes a card, with its four scores in a row. */

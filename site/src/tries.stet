@@ -3,7 +3,7 @@ import icons { Icon }
 import worker
 import extra/data_table { Column, Query }
 import ./draft
-import ./notebook { Try, most_tries }
+import ./notebook { Order, Try, most_tries }
 import ./rating
 import ./records
 import ./saved
@@ -40,7 +40,13 @@ action try_all() {
   Window.scroll_into_view("try-{tried.number}")
 }
 
+const orders: List<(Text, Order)> = [("Number", Order.number)]
+  + Storm.all.map(storm => (Text(storm.title), Order.storm(storm)))
+  + [("Worst", Order.worst)]
+
 pub view Tries() {
+  var chosen_order = 0
+
   <section id="notebook" tabindex="-1">
     <header>
       <hgroup>
@@ -49,14 +55,23 @@ pub view Tries() {
           "It holds {most_tries} tries, and has {saved.book.tries.size}. To make room, the one "
           "that was last run or put here longest ago goes, unless it's pinned or holds a best."
         </p>
+        <p>"A crown marks the highest score in each storm."</p>
       </hgroup>
+      if not saved.book.tries.is_empty() {
+        <label>
+          "Order by"
+          <select value={edit @chosen_order}>
+            for at, (label, _) in orders key at { <option value="{at}">{label}</option> }
+          </select>
+        </label>
+      }
     </header>
     if saved.book.tries.is_empty() {
       <p class="no-tries">
         "No tries yet. Run a night to dawn or try all four storms, and the scores are written here."
       </p>
     } else {
-      <TryTable/>
+      <TryTable order={orders[@chosen_order].1}/>
     }
   </section>
 }
@@ -64,12 +79,12 @@ pub view Tries() {
 // The table's own sorting goes both ways, so its columns are only drawn.
 fn column(field: Str, label: Str) -> Column { data_table.column(field, label, has_data: false) }
 
-view TryTable() {
+view TryTable(order: Order) {
   live columns = [column("try", "Try"), column("manners", "Manners")]
     + Storm.all.map(storm => column(storm.name, storm.title))
     + [column("worst", "Worst")]
 
-  live rows = saved.book.tries.sorted_by(one => -one.number)
+  live rows = saved.book.in_order(order)
   live table =
     data_table.table(@rows, one => "{one.number}", @columns, Query { page_size: most_tries })
 
@@ -78,6 +93,7 @@ view TryTable() {
       <data_table.TableRow
         id="try-{row.record.number}"
         tabindex="-1"
+        aria-current={if row.record.rules == draft.rules { "true" } else { none }}
         table={@table}
         index={index}
         row={row}
@@ -89,7 +105,7 @@ view TryTable() {
 
 view Cell(one: Try, field: Text) {
   match field {
-    "try" => <b class="try-name">"Try {one.number}"</b>
+    "try" => <Name one={one}/>
     "manners" => if one.rules.is_empty() {
       <p>"No manners at all"</p>
     } else {
@@ -104,11 +120,23 @@ view Cell(one: Try, field: Text) {
   }
 }
 
+view Name(one: Try) {
+  <div class="name">
+    <b class="try-name">"Try {one.number}"</b>
+    if one.rules == draft.rules { <span class="badge">"In the editor"</span> }
+  </div>
+}
+
 view Score(one: Try, storm: Storm) {
-  <div class="result">
+  live is_highest = one.score(storm) is some(score) and saved.book.highest(storm) == score
+
+  <div class="result" class.highest={@is_highest}>
     <small>{storm.title}</small>
     if one.score(storm) is some(score) {
-      <b>"{score}"</b>
+      <b>
+        if @is_highest { <Icon name={icons.crown}/> }
+        "{score}"
+      </b>
       <Stars count={rating.stars(storm, score)}/>
     } else {
       <b class="blank">"–"</b>

@@ -18,6 +18,20 @@ fn on_show(tab: BrowserTab) -> Text {
   text(tab, ".clock, .score b, [role=tab][aria-selected=true], #story h2")
 }
 
+// The storms in which a try is marked highest, counted from 1.
+fn crowns(tab: BrowserTab, number: Int) -> List<Int> {
+  [1, 2, 3, 4].filter(
+    at => tab.is_visible(css("#try-{number} > :nth-child({at + 2}) .highest svg"))
+  )
+}
+
+fn in_editor(tab: BrowserTab) -> Text { text(tab, "tr[aria-current] .try-name, .tries .badge") }
+
+fn ordered_by(tab: BrowserTab, label: Str) -> List<Int> {
+  tab.type("Order by", label)
+  try_numbers(tab)
+}
+
 test "tries are written down as the player goes" {
   set_time_limit(2m)
   tab = open_page()
@@ -27,13 +41,13 @@ test "tries are written down as the player goes" {
   tab.type("Manner 2: feeling", "cozy or warmer")
   tab.click("Skip to dawn")
   expect try_numbers(tab) == [1] and try_scores(tab, 1) == "57 – – –"
-  expect tab.count(css("#try-1 .won")) == 1
+  expect tab.count(css("#try-1 .won")) == 1 and in_editor(tab) == ""
   expect text(tab, "#try-1 li")
     == "When chilled or colder, anywhere: walk downwind | When too warm, anywhere: make room"
 
   own = written(tab)
   try_all_four(tab)
-  expect try_scores(tab, 2) == "75 62 34 25 25"
+  expect try_scores(tab, 2) == "75 62 34 25 25" and in_editor(tab) == "Try 2 | In the editor"
   expect List.filled_by(4, at => tab.count(css("[role=tab]:nth-of-type({at + 1}) .won")))
     == [2, 2, 1, 1]
   expect on_show(tab) == "06:00 | 57 | First Snow | The long night of Una Waddles"
@@ -43,6 +57,8 @@ test "tries are written down as the player goes" {
   tab.visit(long_link)
   try_all_four(tab)
   expect try_scores(tab, 3) == "72 73 63 45 45"
+  expect [1, 2, 3].map(number => crowns(tab, number)) == [[], [1], [2, 3, 4]]
+  expect ordered_by(tab, "First Snow") == [2, 3, 1] and ordered_by(tab, "Worst") == [3, 2, 1]
   tab.reload()
   expect try_numbers(tab) == [3, 2, 1] and written(tab) == own and not tab.is_visible("Undo")
 }
@@ -60,4 +76,25 @@ test "all four storms take the manners as they were at the press, and then show 
   row = tab.bounding_box(css("#try-1"))
   expect tab.is_focused(css("#try-1")) and 0.0 <= row.y and row.y + row.height <= 740.0
   expect tab.is_visible("Pause") and not tab.overflows_horizontally(css("html, .tries"))
+}
+
+test "manners in another order are another try, ties are all marked, and a Worst can be 0" {
+  set_time_limit(2m)
+  tab = open_page()
+  try_all_four(tab)
+  tab.press_in(css(".rules li:nth-of-type(2) > button"), "space")
+  tab.press("up")
+  tab.press("space")
+  wait(500ms)
+  try_all_four(tab)
+  for number in [1, 2] {
+    expect try_scores(tab, number) == "57 21 23 18 18" and crowns(tab, number) == [1, 2, 3, 4]
+  }
+
+  for _ in 0..2 { tab.click("Remove manner 1") }
+  try_all_four(tab)
+  expect try_scores(tab, 3) == "0 6 7 5 0" and crowns(tab, 3).is_empty()
+  expect tab.has_text(css("#try-3"), "No manners at all")
+  expect ordered_by(tab, "First Snow") == [2, 1, 3] and ordered_by(tab, "Worst") == [2, 1, 3]
+  expect ordered_by(tab, "Number") == [3, 2, 1]
 }
