@@ -25,7 +25,7 @@ h2 { margin: 0 0 0.5rem; font-size: 1.2rem; }
 #notices { top: var(--notice-top, 9rem); bottom: auto; }
 
 @media (max-width: 1000px) {
-  .toasts { --toasts-inset: var(--notice-top, 9rem) 1rem auto auto; }
+  .toasts { --toasts-inset: var(--notice-top, 9rem) auto auto 1rem; }
 }
 
 html { scroll-padding: 1.5rem; }

@@ -16,6 +16,7 @@ h1 { margin: 0; font-size: 1.9rem; }
 hgroup p { margin: 0; }
 
 .theater, .desk { display: grid; grid-template-columns: minmax(0, 1fr); gap: 0.7rem; }
+.theater { outline: none; }
 .desk { gap: 1rem; }
 
 .report {

@@ -29,7 +29,7 @@ view Page() {
       <GuideButton/>
       <ShareButton/>
     </header>
-    <div id="theater" class="theater">
+    <div id="theater" class="theater" tabindex="-1">
       <div class="window">
         <Stage/>
         if not blizzard.is_dawn { <Caption/> }

@@ -47,3 +47,7 @@ pub fn try_all_four(tab: BrowserTab) {
   tab.click("Try all four storms")
   expect becomes_true(30s, () => tab.is_visible("Try all four storms"))
 }
+
+pub fn score_button(number: Int, storm: Str) -> Text {
+  css("[aria-label^='Watch try {number} in {storm}']")
+}

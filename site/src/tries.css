@@ -34,19 +34,24 @@ li::marker { color: var(--muted-foreground); }
   display: grid;
   place-content: center;
   justify-items: center;
+  gap: 0;
   width: 100%;
   height: 3.2rem;
+  padding: 0;
   font-size: 0.7rem;
 }
 
 .result b, .worst b { font: 1.3rem/1.2 var(--font-heading); font-variant-numeric: lining-nums; }
 .result small, .worst small { display: none; color: var(--muted-foreground); font-size: inherit; }
+.result:has(.blank) { border: 1px dashed #45597d; }
+.result:has(.blank):not(:hover) { background: none; }
+.highest { border: 1px solid var(--primary); }
 .highest b { display: flex; align-items: center; gap: 0.2rem; color: var(--primary); }
 .highest b :global(svg) { width: 0.9rem; height: 0.9rem; }
 .blank { color: var(--muted-foreground); }
 
 /* Each try becomes a card, with its four scores in a row. */
-@media (max-width: 800px) {
+@media (max-width: 900px) {
   .tries :global(:is(table, tbody)) { display: block; min-width: 0; }
   .tries :global(thead) { display: none; }
 

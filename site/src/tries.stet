@@ -2,6 +2,7 @@
 import icons { Icon }
 import worker
 import extra/data_table { Column, Query }
+import ./blizzard
 import ./draft
 import ./notebook { Order, Try, most_tries }
 import ./rating
@@ -55,7 +56,7 @@ pub view Tries() {
           "It holds {most_tries} tries, and has {saved.book.tries.size}. To make room, the one "
           "that was last run or put here longest ago goes, unless it's pinned or holds a best."
         </p>
-        <p>"A crown marks the highest score in each storm."</p>
+        <p>"Choose a score or a blank to watch that night. A crown marks each storm's highest."</p>
       </hgroup>
       if not saved.book.tries.is_empty() {
         <label>
@@ -130,7 +131,18 @@ view Name(one: Try) {
 view Score(one: Try, storm: Storm) {
   live is_highest = one.score(storm) is some(score) and saved.book.highest(storm) == score
 
-  <div class="result" class.highest={@is_highest}>
+  live outcome = if one.score(storm) is some(score) {
+    "{score}, {rating.stars(storm, score)} of 3 stars{if @is_highest { ", highest" } else { "" }}"
+  } else {
+    "not run yet"
+  }
+
+  <button
+    class="result keep-clear"
+    class.highest={@is_highest}
+    aria-label="Watch try {one.number} in {storm.title}: {@outcome}"
+    on.click={watch(one, storm)}
+  >
     <small>{storm.title}</small>
     if one.score(storm) is some(score) {
       <b>
@@ -141,5 +153,13 @@ view Score(one: Try, storm: Storm) {
     } else {
       <b class="blank">"–"</b>
     }
-  </div>
+  </button>
+}
+
+fn watch(one: Try, storm: Storm) {
+  draft.borrow(one.rules, "Try {one.number}'s manners loaded.")
+  blizzard.choose(storm)
+  blizzard.run(one.rules)
+  Window.focus("theater")
+  Window.scroll_to("theater")
 }

@@ -1,5 +1,7 @@
 import test_tabs { BrowserTab, css, wait }
-import ./helpers { long_link, open_page, text, try_all_four, try_numbers, try_scores, written }
+import ./helpers {
+  long_link, open_page, score_button, text, try_all_four, try_numbers, try_scores, written,
+}
 
 with test_tabs
 
@@ -33,7 +35,7 @@ fn ordered_by(tab: BrowserTab, label: Str) -> List<Int> {
 }
 
 test "tries are written down as the player goes" {
-  set_time_limit(2m)
+  set_time_limit(3m)
   tab = open_page()
   tab.click("Run the blizzard")
   tab.click("Pause")
@@ -61,6 +63,18 @@ test "tries are written down as the player goes" {
   expect ordered_by(tab, "First Snow") == [2, 3, 1] and ordered_by(tab, "Worst") == [3, 2, 1]
   tab.reload()
   expect try_numbers(tab) == [3, 2, 1] and written(tab) == own and not tab.is_visible("Undo")
+
+  expect tab.name_of(score_button(1, "Turncoat")) == "Watch try 1 in Turncoat: not run yet"
+  expect tab.name_of(score_button(3, "Turncoat"))
+    == "Watch try 3 in Turncoat: 73, 3 of 3 stars, highest"
+  tab.click(score_button(1, "Turncoat"))
+  expect written(tab) == ["chilled anywhere walk_downwind", "too_warm anywhere make_room"]
+  expect on_show(tab) == "18:00 | Turncoat" and tab.is_visible("Pause")
+  tab.click("Skip to dawn")
+  expect on_show(tab) == "06:00 | 21 | Turncoat | The long night of Juno Sleet"
+  expect try_scores(tab, 1) == "57 21 – –" and text(tab, ".best b") == "73"
+  tab.click("Undo")
+  expect written(tab) == own
 }
 
 test "all four storms take the manners as they were at the press, and then show their try" {
@@ -97,4 +111,21 @@ test "manners in another order are another try, ties are all marked, and a Worst
   expect tab.has_text(css("#try-3"), "No manners at all")
   expect ordered_by(tab, "First Snow") == [2, 1, 3] and ordered_by(tab, "Worst") == [2, 1, 3]
   expect ordered_by(tab, "Number") == [3, 2, 1]
+}
+
+test "a keyboard can choose a score, and the night plays in view with the same score at dawn" {
+  set_time_limit(3m)
+  tab = open_page()
+  tab.resize(360, 740)
+  try_all_four(tab)
+  for storm in Storm.all {
+    noted = text(tab, "#try-1 > :nth-child({Int(storm) + 3}) b")
+    tab.press_in(score_button(1, storm.title), "enter")
+    theater = tab.bounding_box(css("#theater"))
+    expect tab.is_focused(css("#theater"))
+    expect 0.0 <= theater.y and theater.y + theater.height <= 740.0
+    expect on_show(tab) == "18:00 | {storm.title}" and not tab.is_visible("Undo")
+    tab.click("Skip to dawn")
+    expect text(tab, ".score b") == noted
+  }
 }
