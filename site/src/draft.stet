@@ -7,7 +7,8 @@ import ./saved
 pub var book = Rulebook(saved.last_draft)
 pub live rules = @book.rules()
 
-// Manners from a link or a best are only borrowed. The player's own stay saved until an edit.
+// Manners from a link, a best or a try are only borrowed. The player's own stay saved until an
+// edit.
 pub var is_borrowed = false
 
 // A new manner changes nothing until it's filled in.
@@ -32,6 +33,8 @@ pub fn move(id: Int, to: Size) {
 }
 
 fn after_edit() {
+  // The player's own manners aren't replaced until they're safe in the notebook.
+  if @is_borrowed and not saved.put_draft_in_notebook() { return }
   @is_borrowed = false
   saved.keep_draft(@rules)
 }

@@ -1,6 +1,6 @@
 import random
 import test_tabs { BrowserTab, wait }
-import ./helpers { open_page, written }
+import ./helpers { long_link, open_page, score_button, text, try_numbers, try_scores, written }
 
 with test_tabs
 
@@ -52,4 +52,34 @@ test "whatever the player looks at, and in whichever tab, their last edit is wha
     // A tab that showed anything else with no warning would save it at the next edit.
     for either in tabs { expect either.is_visible("Undo") or written(either) == own }
   }
+}
+
+test "an edit to borrowed manners moves the player's own to the notebook, run or not" {
+  set_time_limit(2m)
+  tab = open_page()
+  tab.click("Remove manner 2")
+  tab.visit(long_link)
+  expect try_numbers(tab).is_empty()
+  for manner in [3, 2] { tab.click("Remove manner {manner}") }
+  expect try_numbers(tab) == [1] and try_scores(tab, 1) == "– – – –"
+  expect text(tab, "#try-1 li") == "When chilled or colder, anywhere: walk downwind"
+  tab.click(score_button(1, "First Snow"))
+  tab.click("Skip to dawn")
+  expect text(tab, ".score b, #story h2") == "52 | The long night of Mabel Snowfoot"
+}
+
+test "if the notebook can't be saved, an edit to borrowed manners leaves the player's own alone" {
+  set_time_limit(2m)
+  tab = open_page()
+  tab.click("Remove manner 2")
+  tab.visit(long_link)
+  tab.set_storage_full(true)
+  tab.click("Remove manner 3")
+  expect written(tab).size == 2 and tab.is_visible("Undo")
+  expect tab.is_visible("Your changes couldn't be saved on this device.")
+  tab.set_storage_full(false)
+  tab.click("Remove manner 2")
+  tab.reload()
+  expect written(tab) == ["freezing on_edge walk_downwind"]
+  expect text(tab, ".tries li") == "When chilled or colder, anywhere: walk downwind"
 }

@@ -26,7 +26,7 @@ pub view Editor() {
     <p class="lead">"Each bird follows the first one that fits. If none does, it stands still."</p>
     if draft.is_borrowed {
       <p class="borrowed">
-        "These are borrowed. Editing them replaces your own. "
+        "These are borrowed. Editing them moves your own to the notebook. "
         <button class="link" on.click={draft.show_own()}>"Undo"</button>
       </p>
     }

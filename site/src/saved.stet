@@ -28,6 +28,14 @@ pub fn keep_scores(attempts: List<Best>) {
   })
 }
 
+// Returns false if the notebook couldn't be saved.
+pub fn put_draft_in_notebook() -> Bool {
+  bring_up_to_date()
+  (own, held) = (@last_draft, @bests)
+  @notebook_slot.change(it => it.put(own, held))
+  not @notebook_slot.has_failed
+}
+
 // Reads the newest saves, and saves the try of any best that had none. This isn't done on hearing
 // of another tab's best, since that tab is about to save the try itself.
 fn bring_up_to_date() {

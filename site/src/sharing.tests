@@ -51,7 +51,8 @@ test "Undo brings back the player's own manners, however long after and however 
   }
 
   wait(11s)
-  expect text(tab, ".borrowed") == "These are borrowed. Editing them replaces your own. Undo"
+  expect text(tab, ".borrowed")
+    == "These are borrowed. Editing them moves your own to the notebook. Undo"
   tab.click("Undo")
   expect written(tab) == ["too_warm anywhere make_room"] and text(tab, ".borrowed") == ""
 }
