@@ -97,11 +97,13 @@ pub fn Notebook.with_bests(self, bests: Records) -> Notebook {
   book
 }
 
+pub fn Notebook.can_pin_more(self) -> Bool { @tries.count(one => one.is_pinned) < most_pins }
+
 // Returns false if the pin is refused, because there are too many.
 pub fn Notebook.set_pinned(edit self, number: Int, is_pinned: Bool) -> Bool {
   at = @tries.find_where(one => one.number == number) else return true
   if @tries[at].is_pinned == is_pinned { return true }
-  if is_pinned and @tries.count(one => one.is_pinned) == most_pins { return false }
+  if is_pinned and not @can_pin_more() { return false }
   @tries[at].is_pinned = is_pinned
   true
 }

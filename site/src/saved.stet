@@ -36,6 +36,12 @@ pub fn put_draft_in_notebook() -> Bool {
   not @notebook_slot.has_failed
 }
 
+// Returns false if there are too many pins.
+pub fn set_pinned(number: Int, is_pinned: Bool) -> Bool {
+  bring_up_to_date()
+  @notebook_slot.change(it => it.set_pinned(number, is_pinned))
+}
+
 // Reads the newest saves, and saves the try of any best that had none. This isn't done on hearing
 // of another tab's best, since that tab is about to save the try itself.
 fn bring_up_to_date() {

@@ -16,6 +16,11 @@ label { display: flex; align-items: center; gap: 0.6rem; white-space: nowrap; }
 select { width: auto; border-color: #45597d; }
 .no-tries { padding: 1.4rem 1rem; border: 1px dashed #45597d; border-radius: var(--radius); color: #c4d3ea; text-align: center; }
 
+/* The storms' names stay in view, however long the list is. */
+.tries { overflow: visible; }
+.tries :global(thead) { position: sticky; top: 0; z-index: 1; }
+.tries :global(:is(tr, button)) { scroll-margin-top: 1.5rem; }
+
 .tries :global(tr) { --row-background: var(--card); outline-offset: -2px; }
 .tries :global(tr[aria-current]) { --row-background: #19304f; }
 .tries :global(tr > *) { padding: 0.5rem 0.3rem; background: var(--row-background); }
@@ -24,6 +29,10 @@ select { width: auto; border-color: #45597d; }
 .tries :global(tr > :nth-child(n + 3)) { width: 5.6rem; text-align: center; }
 
 .name { display: flex; flex-wrap: wrap; align-items: center; gap: 0.2rem 0.4rem; }
+.pin { color: var(--muted-foreground); }
+.pin[aria-pressed=true] { color: var(--primary); }
+.pin[aria-pressed=true] :global(svg) { fill: currentColor; }
+.refusal { margin-bottom: 0.3rem; color: var(--primary); }
 .badge { background: #8cdcf5; color: #08202b; }
 
 ol, li { margin: 0; }
@@ -66,7 +75,7 @@ li::marker { color: var(--muted-foreground); }
     background: var(--row-background);
   }
 
-  .tries :global(tbody tr > :nth-child(n)) { display: block; width: auto; height: auto; padding: 0; border: 0; }
+  .tries :global(tbody tr > :nth-child(n)) { display: block; width: auto; height: auto; padding: 0; border: 0; box-shadow: none; }
   .tries :global(tr > :first-child) { grid-area: 1 / 1 / 2 / 4; }
   .tries :global(tr > :nth-child(2)) { grid-column: 1 / -1; }
   .tries :global(tr > :last-child) { grid-area: 1 / 4; }

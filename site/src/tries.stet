@@ -4,7 +4,7 @@ import worker
 import extra/data_table { Column, Query }
 import ./blizzard
 import ./draft
-import ./notebook { Order, Try, most_tries }
+import ./notebook { Order, Try, most_pins, most_tries }
 import ./rating
 import ./records
 import ./saved
@@ -53,7 +53,7 @@ pub view Tries() {
       <hgroup>
         <h2>"Notebook of tries"</h2>
         <p class="room">
-          "It holds {most_tries} tries, and has {saved.book.tries.size}. To make room, the one "
+          "It holds {most_tries} tries, and has {saved.book.tries.size} now. To make room, the one "
           "that was last run or put here longest ago goes, unless it's pinned or holds a best."
         </p>
         <p>"Choose a score or a blank to watch that night. A crown marks each storm's highest."</p>
@@ -107,13 +107,7 @@ view TryTable(order: Order) {
 view Cell(one: Try, field: Text) {
   match field {
     "try" => <Name one={one}/>
-    "manners" => if one.rules.is_empty() {
-      <p>"No manners at all"</p>
-    } else {
-      <ol>
-        for at, rule in one.rules key at { <li>{rule.sentence()}</li> }
-      </ol>
-    }
+    "manners" => <Manners one={one}/>
     "worst" => if one.worst() is some(worst) {
       <p class="worst"><small>"Worst "</small><b>"{worst}"</b></p>
     }
@@ -121,11 +115,43 @@ view Cell(one: Try, field: Text) {
   }
 }
 
+// The try whose pin was just refused.
+var refused: Int? = none
+
+fn toggle_pin(one: Try) {
+  @refused = if saved.set_pinned(one.number, not one.is_pinned) { none } else { one.number }
+}
+
 view Name(one: Try) {
   <div class="name">
+    <button
+      class="ghost icon small pin"
+      aria-label="Pin try {one.number}"
+      aria-pressed={one.is_pinned}
+      data-tip={if one.is_pinned { "Unpin" } else { "Pin, to keep it" }}
+      on.click={toggle_pin(one)}
+    >
+      <Icon name={icons.pin}/>
+    </button>
     <b class="try-name">"Try {one.number}"</b>
     if one.rules == draft.rules { <span class="badge">"In the editor"</span> }
   </div>
+}
+
+view Manners(one: Try) {
+  if @refused == one.number and not one.is_pinned and not saved.book.can_pin_more() {
+    <p class="refusal" role="alert">
+      "Only {most_pins} tries can be pinned, so that there's room for new ones. Unpin one first."
+    </p>
+  }
+
+  if one.rules.is_empty() {
+    <p>"No manners at all"</p>
+  } else {
+    <ol>
+      for at, rule in one.rules key at { <li>{rule.sentence()}</li> }
+    </ol>
+  }
 }
 
 view Score(one: Try, storm: Storm) {

@@ -1,7 +1,12 @@
+import json
 import test_tabs { BrowserTab, css, wait }
 import ./helpers {
-  long_link, open_page, score_button, text, try_all_four, try_numbers, try_scores, written,
+  long_link, nth_list, open_page, run_to_dawn, score_button, text, try_all_four, try_numbers,
+  try_scores, written,
 }
+import ./manners
+import ./notebook { Notebook }
+import ./records { Records }
 
 with test_tabs
 
@@ -12,7 +17,7 @@ test "the header leads to the notebook, which says what it holds and how to fill
   tab.press_in("Notebook", "enter")
   expect tab.is_focused(css("#notebook"))
   expect 0.0 <= tab.bounding_box(css("#notebook h2")).y < 700.0
-  expect text(tab, ".room").starts_with("It holds 30 tries, and has 0.")
+  expect text(tab, ".room").starts_with("It holds 30 tries, and has 0 now.")
   expect text(tab, ".no-tries").contains("Run a night to dawn")
 }
 
@@ -128,4 +133,66 @@ test "a keyboard can choose a score, and the night plays in view with the same s
     tab.click("Skip to dawn")
     expect text(tab, ".score b") == noted
   }
+}
+
+// Saves 30 tries, last run in the order of their numbers. Try 2 holds all four bests.
+fn fill(tab: BrowserTab, pins: Int) {
+  var book = Notebook(), bests = Records {}
+  for number in 1..=30 {
+    if number == 2 {
+      for attempt in records.in_every_storm(manners.starter) {
+        bests.offer(attempt)
+        book.record(attempt, bests)
+      }
+    } else {
+      book.put(nth_list(number), bests)
+    }
+
+    if number <= pins { expect book.set_pinned(number, true) }
+  }
+
+  tab.store(:local, "huddle.records", json.encode(bests))
+  tab.store(:local, "huddle.notebook", json.encode(book))
+}
+
+fn run_list(tab: BrowserTab, list: Int) {
+  tab.store(:local, "huddle.draft", json.encode(nth_list(list)))
+  run_to_dawn(tab)
+}
+
+fn missing(tab: BrowserTab, last: Int) -> List<Int> {
+  shown = try_numbers(tab)
+  expect shown.size == 30 and shown[0] == last
+  List.filled_by(last, at => at + 1).filter(number => not shown.has(number))
+}
+
+test "a full notebook makes room, but not by a try that's pinned, a best or just run" {
+  set_time_limit(3m)
+  tab = open_page()
+  fill(tab, 0)
+  tab.click("Pin try 1")
+  run_list(tab, 3)
+  run_list(tab, 31)
+  expect missing(tab, 31) == [4]
+  run_list(tab, 4)
+  expect missing(tab, 32) == [4, 5]
+}
+
+test "a pin beyond 20 is refused with a reason, and a full notebook fits every width" {
+  set_time_limit(3m)
+  tab = open_page()
+  fill(tab, 19)
+  for number in [20, 21] { tab.press_in("Pin try {number}", "space") }
+  expect tab.count(css(".pin[aria-pressed=true]")) == 20
+  expect text(tab, "#try-21 [role=alert]").starts_with("Only 20 tries can be pinned")
+  for width in [360, 901, 1280] {
+    tab.resize(width, 740)
+    expect not tab.overflows_horizontally(css("html, .tries, .result"))
+  }
+
+  for number in [1, 21] { tab.click("Pin try {number}") }
+  expect text(tab, ".tries [role=alert]") == ""
+  tab.reload()
+  expect [1, 20, 21].map(number => tab.attribute("Pin try {number}", "aria-pressed"))
+    == ["false", "true", "true"]
 }
