@@ -63,6 +63,18 @@ pub fn Notebook.in_order(self, order: Order) -> List<Try> {
     .reversed()
 }
 
+// A storm whose highest score here is above its best, and the manners that have that score.
+pub fn Notebook.above_its_best(self, bests: Records) -> (Storm, List<Rule>)? {
+  for storm in Storm.all {
+    top = @highest(storm) else continue
+    if bests.best(storm) is some(best) and best.score >= top { continue }
+    holder = @tries.first_where(one => one.score(storm) == top) else panic("a try has that score")
+    return (storm, holder.rules)
+  }
+
+  none
+}
+
 // Makes these manners the latest try, and adds them with four blanks if they're new.
 pub fn Notebook.put(edit self, rules: [Rule], bests: Records) {
   if @tries.find_where(one => one.rules == rules) is some(at) {

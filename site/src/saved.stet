@@ -2,6 +2,7 @@
 import storage
 import tab
 import ./manners { Rule }
+import ./night { Night }
 import ./notebook { Notebook }
 import ./records { Best, Records }
 
@@ -57,4 +58,16 @@ task catch_up {
 
   @draft_slot.read_again()
   bring_up_to_date()
+}
+
+live unbacked = @book.above_its_best(@bests)
+
+// A score is only above its best if a save was lost or damaged, and then either may be wrong. So
+// that night is run again, which mends both.
+task mend_bests {
+  restart on @unbacked
+
+  if @unbacked is none { return }
+  bring_up_to_date()
+  if @unbacked is some((storm, rules)) { keep_scores([Best.of(Night(storm, rules))]) }
 }

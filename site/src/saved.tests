@@ -1,6 +1,7 @@
 import test_tabs { BrowserTab, css, wait }
 import ./helpers {
-  choose_storm, long_link, open_page, run_to_dawn, text, try_numbers, try_scores, written,
+  choose_storm, long_link, open_page, run_to_dawn, text, try_all_four, try_numbers, try_scores,
+  written,
 }
 
 with test_tabs
@@ -167,4 +168,38 @@ test "a notebook that can't be read starts again from the bests, and costs nothi
     expect tab.stored(:local, "huddle.records") == before
     expect written(tab) == ["chilled anywhere walk_downwind"]
   }
+}
+
+test "if the bests are lost, the notebook's highest nights earn them again" {
+  set_time_limit(3m)
+  tab = open_page()
+  run_to_dawn(tab)
+  tab.type("Manner 2: feeling", "cozy or warmer")
+  try_all_four(tab)
+  tab.store(:local, "huddle.records", "krill", is_heard: false)
+  tab.reload()
+  expect text(tab, ".best b") == "75" and tab.count(css(".storms .won")) == 6
+  expect [1, 2].map(number => try_scores(tab, number)) == ["57 – – –", "75 62 34 25 25"]
+}
+
+test "a saved score that's above its best isn't believed" {
+  set_time_limit(2m)
+  tab = open_page()
+  run_to_dawn(tab)
+  tab.store(:local, "huddle.notebook", tab.stored(:local, "huddle.notebook")?.replace("57", "99"))
+  expect try_scores(tab, 1) == "57 – – –" and text(tab, ".best b") == "57"
+}
+
+test "scores that can't be saved still show, and are saved with the next that can be" {
+  set_time_limit(2m)
+  tab = open_page()
+  tab.set_storage_full(true)
+  try_all_four(tab)
+  expect try_scores(tab, 1) == "57 21 23 18 18"
+  expect tab.is_visible("Your changes couldn't be saved on this device.")
+  tab.set_storage_full(false)
+  tab.click("Remove manner 2")
+  run_to_dawn(tab)
+  tab.reload()
+  expect [1, 2].map(number => try_scores(tab, number)) == ["57 21 23 18 18", "52 – – –"]
 }
