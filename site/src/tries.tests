@@ -196,3 +196,14 @@ test "a pin beyond 20 is refused with a reason, and a full notebook fits every w
   expect [1, 20, 21].map(number => tab.attribute("Pin try {number}", "aria-pressed"))
     == ["false", "true", "true"]
 }
+
+test "a night that's replayed to dawn is written down again, if its try has gone since" {
+  set_time_limit(2m)
+  tab = open_page()
+  run_list(tab, 31)
+  fill(tab, 0)
+  expect in_editor(tab) == ""
+  tab.click("Play")
+  tab.click("Skip to dawn")
+  expect in_editor(tab) == "Try 31 | In the editor" and missing(tab, 31) == [1]
+}
