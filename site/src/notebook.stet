@@ -16,11 +16,39 @@ pub Try is fields.Fields
 pub fn Try.score(self, storm: Storm) -> Int? { @scores[Int(storm)] }
 
 pub fn Try.worst(self) -> Int? {
+  claim (result is none) == any score in @scores { score is none }
+  claim if result is some(worst) {
+    @scores.has(worst) and every score in @scores { score is some(other) and worst <= other }
+  }
+
   if @scores.has(none) { none } else { @scores.filter_map(score => score).min() }
 }
 
 fn Try.must_stay(self, bests: Records) -> Bool {
   @is_pinned or Storm.all.any(storm => bests.best(storm) is some(best) and best.rules == @rules)
+}
+
+spec fn holds_a_best(one: Try, bests: Records) -> Bool {
+  any storm: Storm { bests.best(storm) is some(best) and best.rules == one.rules }
+}
+
+// Whether a try is still there, with its number, its manners and its pin.
+spec fn is_kept(one: Try, tries: [Try]) -> Bool {
+  any now in tries {
+    now.number == one.number and now.rules == one.rules and now.is_pinned == one.is_pinned
+  }
+}
+
+spec fn has_score(tries: [Try], rules: [Rule], storm: Storm, score: Int) -> Bool {
+  any one in tries { one.rules == rules and one.score(storm) == score }
+}
+
+spec fn is_within(tries: [Try], bests: Records) -> Bool {
+  every one in tries {
+    every storm: Storm {
+      if one.score(storm) is some(score) { bests.best(storm) is some(best) and score <= best.score }
+    }
+  }
 }
 
 // The first try is the one that was last run or put here longest ago.
@@ -43,6 +71,14 @@ pub fn Notebook.new() -> Notebook { Notebook { tries: [], next_number: 1 } }
 pub fn Notebook.find(self, rules: [Rule]) -> Try? { @tries.first_where(one => one.rules == rules) }
 
 pub fn Notebook.highest(self, storm: Storm) -> Int? {
+  claim if result is some(top) {
+    any one in @tries { one.score(storm) == top }
+  }
+
+  claim every one in @tries {
+    if one.score(storm) is some(score) { result is some(top) and score <= top }
+  }
+
   @tries.filter_map(one => one.score(storm)).max()
 }
 
@@ -57,7 +93,21 @@ fn Try.figure(self, order: Order) -> Int? {
 }
 
 // The highest comes first and blanks come last. A tie goes to the highest number.
+spec fn may_precede(first: Try, second: Try, order: Order) -> Bool {
+  (above, below) = match order {
+    :number => (some(first.number), some(second.number))
+    :storm(storm) => (first.score(storm), second.score(storm))
+    :worst => (first.worst(), second.worst())
+  }
+
+  if above == below { return first.number >= second.number }
+  above is some(high) and (below is none or (below is some(low) and high > low))
+}
+
 pub fn Notebook.in_order(self, order: Order) -> List<Try> {
+  claim is_permutation(result, @tries)
+  claim every at in 1..result.size { may_precede(result[at - 1], result[at], order) }
+
   @tries
     .sorted_by(one => (one.figure(order) is not none, one.figure(order) else 0, one.number))
     .reversed()
@@ -65,6 +115,8 @@ pub fn Notebook.in_order(self, order: Order) -> List<Try> {
 
 // A storm whose highest score here is above its best, and the manners that have that score.
 pub fn Notebook.above_its_best(self, bests: Records) -> (Storm, List<Rule>)? {
+  claim (result is none) == is_within(@tries, bests)
+
   for storm in Storm.all {
     top = @highest(storm) else continue
     if bests.best(storm) is some(best) and best.score >= top { continue }
@@ -77,6 +129,28 @@ pub fn Notebook.above_its_best(self, bests: Records) -> (Storm, List<Rule>)? {
 
 // Makes these manners the latest try, and adds them with four blanks if they're new.
 pub fn Notebook.put(edit self, rules: [Rule], bests: Records) {
+  spec is_new = every one in old @tries { one.rules != rules }
+  claim @tries.last() is some(latest) and latest.rules == rules
+  claim @next_number == old @next_number + (if is_new { 1 } else { 0 })
+  claim every one in @tries {
+    (old @tries).has(one)
+      or (is_new
+        and one.rules == rules
+        and one.number == old @next_number
+        and not one.is_pinned
+        and every score in one.scores { score is none })
+  }
+
+  // A try only goes to make room, and then it's the oldest that's neither pinned nor a best.
+  claim every at, one in old @tries {
+    @tries.has(one)
+      or (is_new
+        and (old @tries).size == 30
+        and not one.is_pinned
+        and not holds_a_best(one, bests)
+        and every older in (old @tries)[..at] { older.is_pinned or holds_a_best(older, bests) })
+  }
+
   if @tries.find_where(one => one.rules == rules) is some(at) {
     known = @tries.remove(at)
     @tries.push(known)
@@ -94,14 +168,71 @@ pub fn Notebook.put(edit self, rules: [Rule], bests: Records) {
 }
 
 pub fn Notebook.record(edit self, attempt: Best, bests: Records) {
+  claim has_score(@tries, attempt.rules, attempt.storm, attempt.score)
+  claim every one in old @tries {
+    if one.is_pinned or holds_a_best(one, bests) { is_kept(one, @tries) }
+  }
+
+  // A try that stays keeps its scores in the other storms, and other tries keep all of theirs.
+  claim every one in old @tries {
+    every now in @tries {
+      every storm: Storm {
+        if now.rules == one.rules and (one.rules != attempt.rules or storm != attempt.storm) {
+          now.score(storm) == one.score(storm)
+        }
+      }
+    }
+  }
+
+  claim if is_within(old @tries, bests)
+      and bests.best(attempt.storm) is some(best)
+      and attempt.score <= best.score {
+    is_within(@tries, bests)
+  }
+
+  // No score lands on other manners or in another storm.
+  claim every one in @tries {
+    every storm: Storm {
+      if one.score(storm) is some(score) {
+        (one.rules == attempt.rules and storm == attempt.storm and score == attempt.score)
+          or has_score(old @tries, one.rules, storm, score)
+      }
+    }
+  }
+
   @put(attempt.rules, bests)
   @tries[@tries.size - 1].scores[Int(attempt.storm)] = attempt.score
 }
 
 // Adds each best that's missing, such as one that was saved before there was a notebook.
 pub fn Notebook.with_bests(self, bests: Records) -> Notebook {
+  claim every storm: Storm {
+    if bests.best(storm) is some(best) {
+      any one in result.tries { one.rules == best.rules }
+    }
+  }
+
+  claim every one in @tries {
+    if one.is_pinned or holds_a_best(one, bests) { is_kept(one, result.tries) }
+  }
+
+  claim every one in result.tries {
+    every storm: Storm {
+      if one.score(storm) is some(score) {
+        bests.best(storm) == Best { storm, score, rules: one.rules }
+          or has_score(@tries, one.rules, storm, score)
+      }
+    }
+  }
+
   var book = copy self
-  for storm in Storm.all {
+  for done, storm in Storm.all {
+    invariant every earlier in Storm.all[..done] {
+      if bests.best(earlier) is some(best) {
+        any one in book.tries { one.rules == best.rules }
+      }
+    }
+
     best = bests.best(storm) else continue
     if book.find(best.rules)?.score(storm) is none { book.record(best, bests) }
   }
@@ -113,6 +244,15 @@ pub fn Notebook.can_pin_more(self) -> Bool { @tries.count(one => one.is_pinned) 
 
 // Returns false if the pin is refused, because there are too many.
 pub fn Notebook.set_pinned(edit self, number: Int, is_pinned: Bool) -> Bool {
+  claim result
+    == not (is_pinned
+      and (old @tries).count(one => one.is_pinned) == 20
+      and any one in old @tries { one.number == number and not one.is_pinned })
+  claim @tries.size == (old @tries).size and @next_number == old @next_number
+  claim every at, one in old @tries {
+    @tries[at] == if result and one.number == number { Try { ..one, is_pinned } } else { one }
+  }
+
   at = @tries.find_where(one => one.number == number) else return true
   if @tries[at].is_pinned == is_pinned { return true }
   if is_pinned and not @can_pin_more() { return false }
