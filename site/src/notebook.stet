@@ -5,6 +5,8 @@ import ./manners { Rule }
 import ./records { Best, Records }
 import ./storms { Storm }
 
+part proofs/notebook
+
 pub const most_tries = 30
 pub const most_pins = 20
 
@@ -258,4 +260,14 @@ pub fn Notebook.set_pinned(edit self, number: Int, is_pinned: Bool) -> Bool {
   if is_pinned and not @can_pin_more() { return false }
   @tries[at].is_pinned = is_pinned
   true
+}
+
+// The pins and the bests can never fill the notebook, so there's always a try that can go.
+pub proof fn there_is_always_room(book: Notebook, bests: Records) {
+  claim book.tries.count(one => one.must_stay(bests)) <= 24
+
+  count_those_that_stay(book.tries, bests)
+  prove every storm: Storm { holders(book.tries, bests, storm) <= 1 } by {
+    one_holder(book, bests, storm)
+  }
 }

@@ -1,0 +1,23 @@
+// A try that must stay is pinned or is the one holder of some storm's best.
+part of notebook
+
+spec fn holders(tries: [Try], bests: Records, storm: Storm) -> Int {
+  tries.count(one => bests.best(storm) is some(best) and best.rules == one.rules)
+}
+
+proof fn count_those_that_stay(tries: [Try], bests: Records) {
+  claim tries.count(one => one.must_stay(bests))
+    <= tries.count(one => one.is_pinned)
+      + holders(tries, bests, :first_snow)
+      + holders(tries, bests, :turncoat)
+      + holders(tries, bests, :carousel)
+      + holders(tries, bests, :white_howl)
+
+  if tries.size > 0 { count_those_that_stay(tries[1..], bests) }
+}
+
+proof fn one_holder(book: Notebook, bests: Records, storm: Storm) {
+  claim holders(book.tries, bests, storm) <= 1
+
+  prove book.tries.count(one => bests.best(storm) is some(best) and best.rules == one.rules) <= 1
+}
