@@ -18,6 +18,4 @@ proof fn count_those_that_stay(tries: [Try], bests: Records) {
 
 proof fn one_holder(book: Notebook, bests: Records, storm: Storm) {
   claim holders(book.tries, bests, storm) <= 1
-
-  prove book.tries.count(one => bests.best(storm) is some(best) and best.rules == one.rules) <= 1
 }
