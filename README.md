@@ -28,7 +28,7 @@ A shared link gives its number of manners first, as one digit from 0 to 5: `#2/t
 - The highest number comes first. Ordered by a storm or by Worst, the highest score comes first, blanks come last, and ties go by highest number.
 - Choosing a score or a blank borrows that try's manners, and plays that storm from dusk.
 - It holds 30 tries, of which 20 can be pinned. To make room it drops the one that was last run or put there longest ago, but never one that's pinned or whose manners are a storm's saved best.
-- Bests from before there was a notebook are its first tries, in the order of the storms. A saved notebook that can't be read starts again from the bests.
+- Bests from before there was a notebook are its first tries, in the order of the storms. A saved notebook that can't be read starts again from the bests, and its numbers from 1.
 
 ## The rules that it keeps
 
@@ -67,7 +67,18 @@ What's proved holds for every turn of every storm, with any manners.
 
 **A player's work isn't lost.**
 - Proved: a best is only replaced by a higher score in the same storm, and up to five manners that are loaded into the editor are all kept, in order. Adding, rewriting, removing or moving a manner loses no other.
-- Only tested: reading and writing saves, that only an edit changes the saved manners, and that one tab doesn't erase another's edits.
+- Only tested: reading and writing saves, that only an edit changes the saved manners, that your own go to the notebook before borrowed ones replace them, and that one tab doesn't erase another's edits.
+
+**Every score in the notebook is what its manners earn, and none is above that storm's best.**
+- Proved: a score that's written down goes to just its own manners and storm, and changes no other. No score gets there any other way, except from a saved best. One that's within its best leaves the whole notebook so, and the search for a score that's above its best misses none.
+- Only tested: that the page writes down the night's own score, saves the best first, and gets the same score from "Try all four storms" as from watching.
+- If a score is ever above its best, as when the saved bests can't be read, that night is run again to mend both. This is only tested. Otherwise saves are believed, so a score that was changed by hand stays until its night is run.
+
+**The notebook never drops a try that's pinned or holds a best, and never lists the same manners twice.**
+- Proved: no two tries have the same manners or number, and there are at most 30, with at most 20 pinned. A save that breaks this counts as unreadable. A new try gets the next number. A try only goes when a new one needs its room, and then it's the first in line that's neither pinned nor a best. There's always such a try. A pin is refused just when it would be the 21st, and changes no other try.
+- Proved too: Worst is the lowest of four scores, a storm's highest is found, and each order has every try, in the order given above.
+- Only tested: that the line is in order of when each was last run or put there, that the page passes the newest bests, that one tab doesn't erase another's tries, and all that the notebook shows.
+- A browser has no lock on its storage. So if two tabs save within a few milliseconds of each other, one's change may be lost, as it may for bests.
 
 It's proved too that when one manner is said to hide another, it fits whenever the other does. The stories, the hints and all that's drawn are only tested.
 
@@ -81,6 +92,9 @@ The proofs say nothing of a call that panics, and it isn't proved that none does
 - A turn is four minutes, in which a walker can feel its way up to 20 steps along the edge. It remembers how its own spot felt, and comes back if it finds none snugger. With one step to a turn, walkers jammed or scattered, and walking downwind hardly ever helped.
 - On the edge, "downwind" and "upwind" only set a walker's first step. It then follows the edge and may end up on any side, so a downwind walk can end upwind.
 - Every bird knows at once which way the wind blows, even deep inside. It feels a change in the wind's strength a turn later, and a sheltered bird later still. So a bird can be "in the wind" just after the storm has dropped below 40 km/h.
+- A night counts as run each time that it reaches dawn, even when it's replayed. Pinning a try doesn't count as running it.
+- If the notebook can't be saved, edited manners stay borrowed, so that your own aren't lost.
+- A notice takes the highest place in the window that's clear of the header and of the buttons that run a night, which include the notebook's scores. If there's none, as for two notices over a phone's notebook, it goes at the top.
 - The ice has no edges. The huddle marches, and the camera follows it.
 
 ## The code
@@ -91,14 +105,15 @@ It's all in site/src, with tests beside it.
 |-|-|
 | The simulation, from the ground up | hex, ice, wind, storms, warmth, senses, manners, footwork, shuffle, colony, night |
 | What the simulation is proved to match, which is never run | fair_play, no_harm, one_piece, true_record |
-| Lemmas, for those and for link | proofs/ |
-| Other plain functions | rulebook, rating, records, names, story, advice, link |
+| Lemmas, for those, link and notebook | proofs/ |
+| Other plain functions | rulebook, rating, records, notebook, names, story, advice, link |
 | The picture | point, scene, arrows, heat, paint_birds, paint_weather |
 | The page's state | draft, blizzard, saved |
-| The views | app, stage, caption, verdict, timeline, storm_picker, editor, roll_call, biography, guide, sharing |
+| The views | app, stage, caption, verdict, timeline, storm_picker, editor, roll_call, biography, guide, sharing, tries, clearing |
 
-The page uses Stet's look, icons, sortable list, tabs, dialog, toasts and tooltips. It leaves out three parts that might have fitted:
+The page uses Stet's look, icons, sortable list, data table, tabs, dialog, toasts and tooltips. It leaves out these, which might have fitted:
 
-- extra/data_table, since the roll call is a chart whose shape is the point.
+- extra/data_table for the roll call, since that's a chart whose shape is the point.
+- That table's own sorting and phone cards for the notebook, since its orders only go one way, and a try's four scores belong in one row.
 - widgets/menus, since each choice is a few plain words, which suits a `<select>`.
 - widgets/shortcuts, since the focus is usually in a `<select>`, where letters already pick options.
