@@ -15,11 +15,13 @@ It's written in Stet, whose pages are experimental. It has only been tried in Ch
 2. Edit the manners, and drag them into order. The field guide says what each action does.
 3. Run the blizzard. Pause it, wind it back or skip to dawn, and pick a bird, by a click or the arrow keys, to see what it's doing and why.
 4. Read what went wrong for the coldest bird, and try again. Each storm has three stars to win, and only a night that reaches dawn sets a record.
-5. Compare your tries in the notebook. "Try all four storms" takes the editor's manners to dawn in every storm without playing the nights, and those count for bests and stars too.
+5. Compare your tries in the notebook. "Try all four storms" takes the editor's manners to dawn in every storm without playing the nights, and those count for bests and stars too. The pencil beside a try gives it a name.
 
 The browser keeps your manners, your best scores and your notebook, the same in every tab. Nothing in a night is random, so a shared link plays the same night for a friend. Manners from a link, a best or a try are only borrowed: until you edit them, Undo or a reload brings back your own. Editing them moves your own to the notebook, as the page warns. Removing a manner can't be undone.
 
 A shared link gives its number of manners first, as one digit from 0 to 5: `#2/turncoat/chilled-anywhere-walk_downwind/too_warm-anywhere-make_room`. It opens only if a storm and exactly that many whole manners follow. Otherwise the page says that the link is damaged, and nothing else changes. Older links, which begin with a storm's name, still open, but they can't be checked for a cut: one that's cut just after its storm or a manner opens as a shorter list.
+
+If the editor's manners are those of a named try, the link begins with `named/`, the name in base64url and a slash, and goes on as above: `#named/U2xvdyBzaHVmZmxl/2/turncoat/…`. The name comes first so that a link that's cut can't pass for one with a shorter name, or none. A link whose name couldn't have been given in the notebook is damaged.
 
 ### The notebook
 
@@ -29,6 +31,14 @@ A shared link gives its number of manners first, as one digit from 0 to 5: `#2/t
 - Choosing a score or a blank borrows that try's manners, and plays that storm from dusk.
 - It holds 30 tries, of which 20 can be pinned. To make room it drops the one that was last run or put there longest ago, but never one that's pinned or whose manners are a storm's saved best.
 - Bests from before there was a notebook are its first tries, in the order of the storms. A saved notebook that can't be read starts again from the bests, and its numbers from 1.
+
+### Names
+
+- Any try can be given a name, which shows with its number just as it was typed. Two tries may have the same name. Naming a try neither pins it nor counts as running it, and a try that's dropped takes its name with it.
+- A name has up to 24 characters of any kind, once the white space at its ends is dropped. An empty one clears it. A longer one is refused with a reason, and the old name stays.
+- A character is what a reader sees as one, which Unicode calls a grapheme cluster. So "ë", a flag and a family emoji each count once, however they were typed. One that's piled up from more than 16 code points, as no letter or emoji is, counts once for each 16 or part of 16. Otherwise a name from a link could fill the browser's storage.
+- Opening a link with a name says "Shared manners loaded: " and the name, even if the editor already had those manners, and changes nothing in the notebook. The first time that those manners then reach dawn in that tab, watched or by "Try all four storms", their try takes the name, unless it already has one.
+- A reload, or another link that opens, forgets a name that's still waiting. A damaged link, an edit or Undo doesn't. A name that's waiting isn't put in a link.
 
 ## The rules that it keeps
 
