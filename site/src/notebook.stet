@@ -4,14 +4,22 @@ import json { Json }
 import ./manners { Rule }
 import ./records { Best, Records }
 import ./storms { Storm }
+import ./try_name
 
 part proofs/notebook
 
 pub const most_tries = 30
 pub const most_pins = 20
 
-// There's a score or a blank for each storm, in the order of the storms.
-pub data Try { key number: Int, rules: List<Rule>, scores: [Int?; 4], is_pinned: Bool }
+// There's a score or a blank for each storm, in the order of the storms. An empty name is no name.
+pub data Try {
+  key number: Int,
+  rules: List<Rule>,
+  scores: [Int?; 4],
+  is_pinned: Bool,
+  name: Text = "",
+}
+
 pub Try is Json
 pub Try is fields.Fields
 
@@ -165,7 +173,7 @@ pub fn Notebook.put(edit self, rules: [Rule], bests: Records) {
     _ = @tries.remove(oldest)
   }
 
-  @tries.push(Try { number: @next_number, rules, scores: [none; 4], is_pinned: false })
+  @tries.push(Try { number: @next_number, rules, scores: [none; 4], is_pinned: false, name: "" })
   @next_number += 1
 }
 
@@ -260,6 +268,15 @@ pub fn Notebook.set_pinned(edit self, number: Int, is_pinned: Bool) -> Bool {
   if is_pinned and not @can_pin_more() { return false }
   @tries[at].is_pinned = is_pinned
   true
+}
+
+pub type Naming = named | too_long | gone
+
+// It goes by the manners, since a notebook that starts again gives its numbers to other tries.
+pub fn Notebook.set_name(edit self, rules: [Rule], typed: Str) -> Naming {
+  at = @tries.find_where(one => one.rules == rules) else return :gone
+  @tries[at].name = try_name.from_typed(typed) else return :too_long
+  :named
 }
 
 // The pins and the bests can never fill the notebook, so there's always a try that can go.

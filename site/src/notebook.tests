@@ -61,12 +61,28 @@ test "bests are taken in by the order of the storms, and only once" {
 }
 
 // The ticket's rules, kept with a time for each try in place of an order.
-data ModelTry { list: Int, number: Int, time: Int, scores: Map<Storm, Int>, is_pinned: Bool }
+data ModelTry {
+  list: Int,
+  number: Int,
+  time: Int,
+  scores: Map<Storm, Int>,
+  is_pinned: Bool,
+  name: Text = "",
+}
 
 test "a long session agrees with a plain model" (seed: u8) {
   var dice = random.new(seed), book = Notebook(), bests = Records {}
   var model = List<ModelTry>(), count = 0, leaders = Map<Storm, (Int, Int)>()
   for time in 0..300 {
+    (named, letters) = (dice.below(60), [0, 1, 24, 25][dice.below(4)])
+    naming = book.set_name(nth_list(named), " {"x".repeat(letters)} ")
+    if model.find_where(one => one.list == named) is some(at) {
+      expect naming == if letters <= 24 { :named } else { :too_long }
+      if letters <= 24 { model[at].name = "x".repeat(letters) }
+    } else {
+      expect naming == :gone
+    }
+
     (list, storm, deed) = (dice.below(60), Storm.all[dice.below(4)], dice.below(10))
     if deed < 4 {
       at = model.find_where(one => one.list == list) else continue
@@ -108,7 +124,7 @@ test "a long session agrees with a plain model" (seed: u8) {
   expect json.try_decode<Notebook>(json.encode(book)) == book
   for one in model {
     kept = book.find(nth_list(one.list)) else panic("a try is missing")
-    expect kept.number == one.number and kept.is_pinned == one.is_pinned
+    expect kept.number == one.number and kept.is_pinned == one.is_pinned and kept.name == one.name
     for storm in Storm.all { expect kept.score(storm) == one.scores.get(storm) }
   }
 }
@@ -123,4 +139,11 @@ test "a zero is a score, so it counts as the Worst and comes before a blank" {
   expect book.in_order(:storm(:first_snow)).map(one => one.number) == [1, 4, 3, 2]
   expect book.in_order(:storm(:turncoat)).map(one => one.number) == [3, 2, 1, 4]
   expect Storm.all.map(storm => book.highest(storm)) == [0, 5, 2, 3]
+}
+
+test "a notebook that was saved before there were names opens with none" {
+  older = `{"tries":[{"number":7,"rules":[],"scores":[0,6,null,5],"is_pinned":true}],`
+    + `"next_number":9}`
+  expect json.decode<Notebook>(older).tries
+    == [Try { number: 7, rules: [], scores: [0, 6, none, 5], is_pinned: true, name: "" }]
 }

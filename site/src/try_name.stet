@@ -1,0 +1,23 @@
+// What a try may be called.
+import unicode
+
+pub const most_characters = 24
+
+// A character can have any number of accents, so without this a name could be of any size. The
+// longest emoji has 10.
+const code_points_in_a_character = 16
+
+// Counts the characters that a reader sees, leaving out the spaces at the ends.
+pub fn length(typed: Str) -> Int {
+  var count = 0
+  for character in unicode.graphemes(unicode.trim(typed)) {
+    count += character.char_count().ceil_div(code_points_in_a_character)
+  }
+
+  count
+}
+
+// The name to keep, which is empty for no name, or none if it's too long.
+pub fn from_typed(typed: Str) -> Text? {
+  if length(typed) > most_characters { none } else { Text(unicode.trim(typed)) }
+}
