@@ -51,3 +51,13 @@ pub fn try_all_four(tab: BrowserTab) {
 pub fn score_button(number: Int, storm: Str) -> Text {
   css("[aria-label^='Watch try {number} in {storm}']")
 }
+
+pub fn name_try(tab: BrowserTab, number: Int, name: Str) {
+  tab.click(css("#try-{number} .pencil"))
+  tab.type(css("dialog input"), name)
+  tab.click("Save")
+}
+
+pub fn shown_name(tab: BrowserTab, number: Int) -> Text? {
+  tab.texts(css("#try-{number} .given-name")).first()
+}

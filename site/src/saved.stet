@@ -3,7 +3,7 @@ import storage
 import tab
 import ./manners { Rule }
 import ./night { Night }
-import ./notebook { Notebook }
+import ./notebook { Naming, Notebook }
 import ./records { Best, Records }
 
 live draft_slot = storage.slot("huddle.draft", manners.starter)
@@ -41,6 +41,11 @@ pub fn put_draft_in_notebook() -> Bool {
 pub fn set_pinned(number: Int, is_pinned: Bool) -> Bool {
   bring_up_to_date()
   @notebook_slot.change(it => it.set_pinned(number, is_pinned))
+}
+
+pub fn set_name(rules: List<Rule>, typed: Text) -> Naming {
+  bring_up_to_date()
+  @notebook_slot.change(it => it.set_name(rules, typed))
 }
 
 // Reads the newest saves, and saves the try of any best that had none. This isn't done on hearing

@@ -24,7 +24,7 @@ select { width: auto; border-color: #45597d; }
 .tries :global(tr) { --row-background: var(--card); outline-offset: -2px; }
 .tries :global(tr[aria-current]) { --row-background: #19304f; }
 .tries :global(tr > *) { padding: 0.5rem 0.3rem; background: var(--row-background); }
-.tries :global(tr > :first-child) { width: 7.5rem; padding-left: 0.6rem; }
+.tries :global(tr > :first-child) { width: 9.5rem; padding-left: 0.6rem; }
 .tries :global(tr > :nth-child(2)) { white-space: normal; }
 .tries :global(tr > :nth-child(n + 3)) { width: 5.6rem; text-align: center; }
 
@@ -34,6 +34,17 @@ select { width: auto; border-color: #45597d; }
 .pin[aria-pressed=true] :global(svg) { fill: currentColor; }
 .refusal { margin-bottom: 0.3rem; color: var(--primary); }
 .badge { background: #8cdcf5; color: #08202b; }
+
+/* It's clipped so that a pile of accents can't cover the buttons above it. */
+.given-name {
+  flex-basis: 100%;
+  min-width: 0;
+  overflow: clip;
+  overflow-clip-margin: 0.3rem;
+  font: 1.05rem/1.3 var(--font-heading);
+  white-space: pre-wrap;
+  overflow-wrap: anywhere;
+}
 
 ol, li { margin: 0; }
 ol { padding-left: 1.2rem; color: #c4d3ea; }

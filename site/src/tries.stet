@@ -4,6 +4,7 @@ import worker
 import extra/data_table { Column, Query }
 import ./blizzard
 import ./draft
+import ./naming { NameButton, NameDialog }
 import ./notebook { Order, Try, most_pins, most_tries }
 import ./rating
 import ./records
@@ -75,6 +76,7 @@ pub view Tries() {
       <TryTable order={orders[@chosen_order].1}/>
     }
   </section>
+  <NameDialog/>
 }
 
 // The table's own sorting goes both ways, so its columns are only drawn.
@@ -134,7 +136,9 @@ view Name(one: Try) {
       <Icon name={icons.pin}/>
     </button>
     <b class="try-name">"Try {one.number}"</b>
+    <NameButton one={one}/>
     if one.rules == draft.rules { <span class="badge">"In the editor"</span> }
+    if not one.name.is_empty() { <p class="given-name"><bdi>{one.name}</bdi></p> }
   </div>
 }
 

@@ -1,8 +1,8 @@
 import json
 import test_tabs { BrowserTab, css, wait }
 import ./helpers {
-  long_link, nth_list, open_page, run_to_dawn, score_button, text, try_all_four, try_numbers,
-  try_scores, written,
+  long_link, name_try, nth_list, open_page, run_to_dawn, score_button, shown_name, text,
+  try_all_four, try_numbers, try_scores, written,
 }
 import ./manners
 import ./notebook { Notebook }
@@ -135,11 +135,11 @@ test "a keyboard can choose a score, and the night plays in view with the same s
   }
 }
 
-// Saves 30 tries, last run in the order of their numbers. Try 2 holds all four bests.
-fn fill(tab: BrowserTab, pins: Int) {
+// Saves 30 tries, last run in the order of their numbers. One holds all four bests.
+fn fill(tab: BrowserTab, pins: Int, best: Int = 2) {
   var book = Notebook(), bests = Records {}
   for number in 1..=30 {
-    if number == 2 {
+    if number == best {
       for attempt in records.in_every_storm(manners.starter) {
         bests.offer(attempt)
         book.record(attempt, bests)
@@ -176,6 +176,20 @@ test "a full notebook makes room, but not by a try that's pinned, a best or just
   expect missing(tab, 31) == [4]
   run_list(tab, 4)
   expect missing(tab, 32) == [4, 5]
+}
+
+test "naming a try neither pins it nor counts as running it" {
+  set_time_limit(3m)
+  tab = open_page()
+  fill(tab, 0, best: 1)
+  tab.store(:local, "huddle.draft", json.encode(nth_list(31)))
+  name_try(tab, 1, "Keeper")
+  name_try(tab, 2, "Spare")
+  expect shown_name(tab, 2) == "Spare"
+  tab.visit(long_link)
+  tab.click("Remove manner 1")
+  expect missing(tab, 31) == [2] and text(tab, ".given-name") == "Keeper"
+  expect shown_name(tab, 1) == "Keeper" and try_scores(tab, 1) == "57 21 23 18 18"
 }
 
 test "a pin beyond 20 is refused with a reason, and a full notebook fits every width" {

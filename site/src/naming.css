@@ -1,0 +1,2 @@
+.pencil { color: var(--muted-foreground); }
+.refusal { margin: 0; color: var(--primary); }
