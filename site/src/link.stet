@@ -1,8 +1,10 @@
 // A storm and a list of manners as the end of a link, such as "1/turncoat/cozy-inside-make_room".
 // The number of manners comes first, so that a link that's cut short can't pass for a shorter list.
+import codec
 import ./manners { Action, Feeling, Place, Rule }
 import ./rulebook { most_rules }
 import ./storms { Storm }
+import ./try_name
 
 part proofs/link
 
@@ -48,6 +50,34 @@ fn decode_rule(text: Str) -> Rule? {
     place: try Place.from_name(place),
     action: try Action.from_name(action),
   }
+}
+
+// A name goes in front, as in "named/Wm_Dqw/0/turncoat", so that no cut can lose just the name.
+// It's in base64url, which has no slash, and nothing that a browser or a chat would escape.
+pub fn encode_named(storm: Storm, rules: [Rule], name: Str) -> Text {
+  if name.is_empty() { return encode(storm, rules) }
+  "named/{codec.base64_url(name)}/{encode(storm, rules)}"
+}
+
+// The name is empty if the link has none.
+pub fn decode_named(text: Str) -> (Storm, List<Rule>, Text)? {
+  (first, after) = text.cut('/')
+  if first != "named" {
+    return decode(text).map(((storm, rules)) => (storm, rules, Text("")))
+  }
+
+  (written, some(rest)) = (try after).cut('/') else return none
+  name = try decode_name(written)
+  (storm, rules) = try decode(rest)
+
+  // Without its number, the rest could have been cut.
+  if rest == encode(storm, rules) { (storm, rules, name) } else { none }
+}
+
+fn decode_name(written: Str) -> Text? {
+  bytes = try codec.from_base64_exact(written, codec.base64_url_safe)
+  name = try bytes.utf8()
+  if not name.is_empty() and try_name.from_typed(name) == name { Text(name) } else { none }
 }
 
 pub proof fn opens_as_it_was_shared(storm: Storm, rules: [Rule], text: Str) {

@@ -102,3 +102,39 @@ test "a shared link that's cut anywhere is refused" (storm: Storm, rules: Manner
   whole = encode(storm, rules)
   for size in 0..whole.size { expect decode(whole.first_bytes(size)) is none }
 }
+
+test "the way that a name is written in a link stays the same" {
+  expect encode_named(:turncoat, [], "Zoë") == "named/Wm_Dqw/0/turncoat"
+  expect decode_named("named/Wm_Dqw/0/turncoat") == some((Storm.turncoat, [], "Zoë"))
+}
+
+fn expect_whole_or_nothing(storm: Storm, rules: List<Rule>, name: Text) {
+  whole = encode_named(storm, rules, name)
+  expect decode_named(whole) == some((storm, rules, name))
+  for size in 0..whole.size { expect decode_named(whole.first_bytes(size)) is none }
+}
+
+test "a link with any name reads back, unless it's cut" (
+  storm: Storm,
+  rules: Manners,
+  typed: Text,
+) {
+  if try_name.from_typed(typed) is some(name) { expect_whole_or_nothing(storm, rules, name) }
+}
+
+test "a name can look like part of a link" {
+  name = each("", "a/0/turncoat", "named/", "100% #1?", "%2F", "a\u{0}\nb", "🇳🇴".repeat(24))
+  expect_whole_or_nothing(:carousel, manners.starter, name)
+}
+
+test "a link is refused if its name couldn't have been given, or its number is missing" {
+  for name in ["", " ", " a", "a".repeat(25), "e" + "\u{308}".repeat(384)] {
+    expect decode_named("named/{codec.base64_url(name)}/0/turncoat") is none
+  }
+
+  for rest in ["_w/0/turncoat", "YQ==/0/turncoat", "YR/0/turncoat", "YQ/turncoat", "0/turncoat"] {
+    expect decode_named("named/{rest}") is none
+  }
+
+  expect decode_named("named/YQ/named/YQ/0/turncoat") is none
+}
