@@ -24,6 +24,9 @@ h2 { margin: 0 0 0.5rem; font-size: 1.2rem; }
 .toasts { --toasts-inset: var(--notice-top, 9rem) 50% auto auto; }
 #notices { top: var(--notice-top, 9rem); bottom: auto; }
 
+/* A toast can hold a try's name, which shows as it was typed. */
+.toast { overflow: clip; white-space: pre-wrap; overflow-wrap: anywhere; }
+
 @media (max-width: 1000px) {
   .toasts { --toasts-inset: var(--notice-top, 9rem) auto auto 1rem; }
 }

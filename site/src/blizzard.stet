@@ -71,7 +71,7 @@ fn set_time(turns: F64) {
   @time = turns.clamp(0.0, F64(turns_in_a_night))
   if @is_dawn {
     @is_playing = false
-    if not was_dawn and @shown is some(shown) { saved.keep_scores([Best.of(shown)]) }
+    if not was_dawn and @shown is some(shown) { saved.keep_nights([Best.of(shown)]) }
     @has_ended = true
   }
 }

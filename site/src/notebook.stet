@@ -279,6 +279,11 @@ pub fn Notebook.set_name(edit self, rules: [Rule], typed: Str) -> Naming {
   :named
 }
 
+// A name from a link only goes to a try that has none.
+pub fn Notebook.offer_name(edit self, rules: [Rule], name: Str) {
+  if @find(rules) is some(one) and one.name.is_empty() { _ = @set_name(rules, name) }
+}
+
 // The pins and the bests can never fill the notebook, so there's always a try that can go.
 pub proof fn there_is_always_room(book: Notebook, bests: Records) {
   claim book.tries.count(one => one.must_stay(bests)) <= 24

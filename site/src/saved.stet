@@ -16,8 +16,25 @@ pub live book = @notebook_slot.value.with_bests(@bests)
 
 pub fn keep_draft(rules: List<Rule>) { @draft_slot.set(rules) }
 
+// The name in the last link that opened, until its manners reach dawn. It isn't saved, so a reload
+// forgets it.
+var waiting: (List<Rule>, Text)? = none
+
+pub fn name_at_dawn(rules: List<Rule>, name: Text) {
+  @waiting = if name.is_empty() { none } else { (rules, name) }
+}
+
+// Writes down the nights that the player has taken to dawn.
+pub fn keep_nights(attempts: List<Best>) {
+  keep_scores(attempts)
+  (rules, name) = @waiting else return
+  if not attempts.any(attempt => attempt.rules == rules) { return }
+  @notebook_slot.change(it => it.offer_name(rules, name))
+  @waiting = none
+}
+
 // The bests are saved first, so that no tab sees a score that's above its best.
-pub fn keep_scores(attempts: List<Best>) {
+fn keep_scores(attempts: List<Best>) {
   bring_up_to_date()
   @records_slot.change(it => {
     for attempt in attempts { it.offer(attempt) }

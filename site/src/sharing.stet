@@ -7,6 +7,7 @@ import widgets/toasts
 import ./blizzard
 import ./draft
 import ./link
+import ./saved
 
 // The clipboard is behind a port, so that a test can have the browser refuse it.
 pub port Copier {
@@ -39,7 +40,9 @@ pub view ShareButton() {
 }
 
 fn copy_link() {
-  address = "{window.origin}{window.location.pathname}#{link.encode(blizzard.storm, draft.rules)}"
+  name = saved.book.find(draft.rules)?.name else ""
+  fragment = link.encode_named(blizzard.storm, draft.rules, name)
+  address = "{window.origin}{window.location.pathname}#{fragment}"
   if await Copier.write(address) is :copied {
     toasts.show("Link copied. It plays the same night for anyone.", kind: :success)
   } else {
@@ -51,9 +54,18 @@ task open_link {
   restart on router.fragment()
 
   if router.fragment().is_empty() { return }
-  if link.decode(router.fragment()) is some((storm, rules)) {
+  if link.decode_named(router.fragment()) is some((storm, rules, name)) {
     blizzard.choose(storm)
-    draft.borrow(rules, "Shared manners loaded.")
+    saved.name_at_dawn(rules, name)
+    notice = if name.is_empty() {
+      "Shared manners loaded."
+    } else {
+      "Shared manners loaded: {name}"
+    }
+
+    // Borrowing the manners that are already there says nothing, but their name is still news.
+    if rules == draft.rules and not name.is_empty() { toasts.show(notice) }
+    draft.borrow(rules, notice)
   } else {
     toasts.show("That link is damaged, so nothing was loaded.", kind: :warning)
   }

@@ -1,5 +1,8 @@
-import test_tabs { BrowserTab, becomes_true, wait }
-import ./helpers { choose_storm, open_page, run_to_dawn, text, written }
+import test_tabs { BrowserTab, becomes_true, css, wait }
+import ./helpers {
+  choose_storm, long_link, name_try, open_page, run_to_dawn, shown_name, text, try_all_four,
+  try_numbers, try_scores, written,
+}
 
 with test_tabs
 
@@ -187,4 +190,128 @@ test "a damaged link leaves borrowed manners on show, and doesn't call them the 
   tab = open_page("/#1/carousel/cozy-inside-circle")
   tab.visit("/#2/turncoat/cozy-inside-circle")
   expect tab.is_visible(damaged) and written(tab) == ["cozy inside circle"]
+}
+
+fn share(tab: BrowserTab) -> Text {
+  tab.press_in("Share these manners", "enter")
+  "/#{copied_link(tab)}"
+}
+
+test "a friend reads a try's name, and their own try takes it at dawn" {
+  set_time_limit(2m)
+  sender = open_page()
+  try_all_four(sender)
+  name_try(sender, 1, "  Slow shuffle ")
+  choose_storm(sender, "Turncoat")
+  friend = open_page(share(sender), browser: "friend")
+  expect friend.is_visible("Shared manners loaded: Slow shuffle")
+    and friend.count(css(".toast")) == 1
+  expect try_numbers(friend).is_empty()
+  expect outcome(friend) == "21 | Turncoat | The long night of Juno Sleet"
+  expect shown_name(friend, 1) == "Slow shuffle" and try_scores(friend, 1) == "– 21 – –"
+}
+
+test "a link's name replaces no other, stays with its manners, and leaves the link once cleared" {
+  set_time_limit(4m)
+  sender = open_page()
+  try_all_four(sender)
+  sender.visit(long_link)
+  expect sender.is_visible("Shared manners loaded.")
+  try_all_four(sender)
+  name_try(sender, 2, "Zoë's ring")
+  address = share(sender)
+
+  second = open_page(long_link, browser: "second")
+  run_to_dawn(second)
+  name_try(second, 1, "Mine")
+  second.visit(address)
+  expect second.is_visible("Shared manners loaded: Zoë's ring")
+  try_all_four(second)
+  expect shown_name(second, 1) == "Mine" and try_scores(second, 1) == "72 73 63 45 45"
+
+  third = open_page(address, browser: "third")
+  third.click("Remove manner 3")
+  expect outcome(third) == "32 | Turncoat | The long night of Ingrid Floe"
+  expect try_numbers(third) == [2, 1] and text(third, ".given-name") == ""
+  expect text(third, "#try-1 li")
+    == "When chilled or colder, anywhere: walk downwind | When too warm, anywhere: make room"
+  expect try_scores(third, 2) == "– 32 – –"
+  expect share(third) == "/#2/turncoat/freezing-on_edge-walk_downwind/cozy-inside-make_room"
+
+  name_try(sender, 2, "")
+  expect share(sender) == long_link
+}
+
+// The long link's manners, named "Ring".
+const ring_link = long_link.replace("#", "#named/UmluZw/")
+
+test "a reload or another link forgets a waiting name" {
+  set_time_limit(2m)
+  (between, name) = each(("reload", none), ("plain", none), ("other", none), ("named", some("a")))
+  tab = open_page()
+  write_three_for_turncoat(tab)
+  tab.visit(ring_link)
+  match between {
+    "reload" => tab.reload()
+    "plain" => tab.visit(long_link)
+    "named" => tab.visit(long_link.replace("#", "#named/YQ/"))
+    else => {
+      tab.visit("/#named/YQ/0/turncoat")
+      tab.click("Undo")
+    }
+  }
+
+  run_to_dawn(tab)
+  expect written(tab).size == 3 and try_numbers(tab) == [1] and shown_name(tab, 1) == name
+}
+
+test "a name waits through other nights and a damaged link, and is given just once" {
+  set_time_limit(3m)
+  tab = open_page(ring_link)
+  tab.click("Remove manner 3")
+  run_to_dawn(tab)
+  tab.visit(ring_link.cut_last('/').0)
+  expect tab.is_visible(damaged)
+  tab.click("Add a manner")
+  tab.type("Manner 3: action", "push toward warmth")
+  expect share(tab) == long_link
+  try_all_four(tab)
+  expect [1, 2, 3].map(number => shown_name(tab, number)) == [none, none, "Ring"]
+  name_try(tab, 3, "")
+  run_to_dawn(tab)
+  expect shown_name(tab, 3) is none
+}
+
+test "a link doesn't name a try before dawn, or replace a name that another tab gave unheard" {
+  set_time_limit(2m)
+  tab = open_page(long_link)
+  run_to_dawn(tab)
+  before = tab.stored(:local, "huddle.notebook") else panic("a night was saved")
+  tab.visit(ring_link)
+  tab.click("Run the blizzard")
+  expect tab.stored(:local, "huddle.notebook") == before
+  tab.store(
+    :local,
+    "huddle.notebook",
+    before.replace(`"name":""`, `"name":"Mine"`),
+    is_heard: false,
+  )
+  tab.click("Skip to dawn")
+  expect shown_name(tab, 1) == "Mine"
+}
+
+test "a name of any kind comes through a link, and its notice fits a phone" {
+  set_time_limit(2m)
+  sender = open_page()
+  run_to_dawn(sender)
+  friend = open_page(browser: "friend")
+  friend.resize(360, 740)
+  for name in ["W".repeat(24), "<i>50%/%2F #1?&+ 🇳🇴."] {
+    name_try(sender, 1, name)
+    friend.visit(share(sender))
+    expect friend.is_visible("Shared manners loaded: {name}")
+    expect not friend.overflows_horizontally(css(".toast"))
+    expect friend.bounding_boxes(css(".toast"))
+      .all(box => 0.0 <= box.x and box.x + box.width <= 360.0)
+  }
 }

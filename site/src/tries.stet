@@ -36,7 +36,7 @@ action try_all() {
 
   // Four nights take a second or more, so the page only does them itself if no worker will load.
   attempts = await worker.run(() => records.in_every_storm(rules))
-  saved.keep_scores(attempts else records.in_every_storm(rules))
+  saved.keep_nights(attempts else records.in_every_storm(rules))
   tried = saved.book.find(rules) else panic("these manners were just recorded")
   Window.focus("try-{tried.number}")
   Window.scroll_into_view("try-{tried.number}")
