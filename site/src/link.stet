@@ -131,3 +131,64 @@ pub proof fn nothing_else_opens(text: Str) {
     same_parts("{rules.size}/{text}".bytes, encode(storm, rules).bytes)
   }
 }
+
+// A name that the notebook would keep as it is. The empty one stands for no name.
+spec fn is_name(name: Str) -> Bool { try_name.from_typed(name) == name }
+
+pub proof fn opens_with_its_name(storm: Storm, rules: [Rule], name: Str, text: Str) {
+  require rules.size <= 5 and is_name(name) and text == encode_named(storm, rules, name)
+  claim decode_named(text) is some((chosen, listed, called))
+    and chosen == storm
+    and listed == rules
+    and called == name
+
+  opens_as_it_was_shared(storm, rules, encode(storm, rules))
+  no_name_changes_nothing(storm, rules, text)
+  if name.is_empty() { return }
+  a_name_reads_back(name)
+  parts_of_a_named_link(codec.base64_url(name), encode(storm, rules), text)
+}
+
+pub proof fn is_refused_if_cut_with_a_name(
+  storm: Storm,
+  rules: [Rule],
+  name: Str,
+  kept: Str,
+  lost: Str,
+) {
+  require rules.size <= 5
+    and kept + lost == encode_named(storm, rules, name)
+    and not lost.is_empty()
+  claim decode_named(kept) is none
+
+  if name.is_empty() {
+    is_refused_if_cut(storm, rules, kept, lost)
+    return
+  }
+
+  if kept.cut('/') is (_, some(after)) and after.cut('/') is (_, some(rest)) {
+    a_cut_after_the_name(codec.base64_url(name), encode(storm, rules), kept, lost)
+    is_refused_if_cut(storm, rules, rest, lost)
+  }
+}
+
+// Links without a name are written and read just as they were before there were names.
+pub proof fn no_name_changes_nothing(storm: Storm, rules: [Rule], text: Str) {
+  claim encode_named(storm, rules, "") == encode(storm, rules)
+  claim if decode(text) is some((chosen, listed)) {
+    decode_named(text) is some((read_storm, read_rules, name))
+      and read_storm == chosen
+      and read_rules == listed
+      and name.is_empty()
+  }
+}
+
+pub proof fn nothing_else_opens_with_a_name(text: Str) {
+  claim if decode_named(text) is some((storm, rules, name)) {
+    if name.is_empty() {
+      decode(text) is some((chosen, listed)) and chosen == storm and listed == rules
+    } else {
+      rules.size <= 5 and is_name(name) and text == encode_named(storm, rules, name)
+    }
+  }
+}

@@ -42,10 +42,21 @@ spec fn holds_a_best(one: Try, bests: Records) -> Bool {
   any storm: Storm { bests.best(storm) is some(best) and best.rules == one.rules }
 }
 
-// Whether a try is still there, with its number, its manners and its pin.
+// Whether a try is still there, with its number, its manners, its pin and its name.
 spec fn is_kept(one: Try, tries: [Try]) -> Bool {
   any now in tries {
-    now.number == one.number and now.rules == one.rules and now.is_pinned == one.is_pinned
+    now.number == one.number
+      and now.rules == one.rules
+      and now.is_pinned == one.is_pinned
+      and now.name == one.name
+  }
+}
+
+// Whether each try has the name that its manners had before, and a new one has none.
+spec fn names_stay(before: [Try], after: [Try]) -> Bool {
+  every now in after {
+    (now.name.is_empty() or any one in before { one.rules == now.rules })
+      and every one in before { one.rules != now.rules or one.name == now.name }
   }
 }
 
@@ -148,6 +159,7 @@ pub fn Notebook.put(edit self, rules: [Rule], bests: Records) {
         and one.rules == rules
         and one.number == old @next_number
         and not one.is_pinned
+        and one.name.is_empty()
         and every score in one.scores { score is none })
   }
 
@@ -179,6 +191,7 @@ pub fn Notebook.put(edit self, rules: [Rule], bests: Records) {
 
 pub fn Notebook.record(edit self, attempt: Best, bests: Records) {
   claim has_score(@tries, attempt.rules, attempt.storm, attempt.score)
+  claim names_stay(old @tries, @tries)
   claim every one in old @tries {
     if one.is_pinned or holds_a_best(one, bests) { is_kept(one, @tries) }
   }
@@ -216,6 +229,7 @@ pub fn Notebook.record(edit self, attempt: Best, bests: Records) {
 
 // Adds each best that's missing, such as one that was saved before there was a notebook.
 pub fn Notebook.with_bests(self, bests: Records) -> Notebook {
+  claim names_stay(@tries, result.tries)
   claim every storm: Storm {
     if bests.best(storm) is some(best) {
       any one in result.tries { one.rules == best.rules }
@@ -274,6 +288,17 @@ pub type Naming = named | too_long | gone
 
 // It goes by the manners, since a notebook that starts again gives its numbers to other tries.
 pub fn Notebook.set_name(edit self, rules: [Rule], typed: Str) -> Naming {
+  spec name = try_name.from_typed(typed)
+  claim (result is :gone) == every one in old @tries { one.rules != rules }
+  claim result is :gone or (result is :too_long) == (name is none)
+  claim @tries.size == (old @tries).size and @next_number == old @next_number
+
+  // Nothing else changes, and no try moves in the line.
+  claim every at, one in old @tries {
+    @tries[at]
+      == if one.rules == rules and name is some(given) { Try { ..one, name: given } } else { one }
+  }
+
   at = @tries.find_where(one => one.rules == rules) else return :gone
   @tries[at].name = try_name.from_typed(typed) else return :too_long
   :named
@@ -281,6 +306,21 @@ pub fn Notebook.set_name(edit self, rules: [Rule], typed: Str) -> Naming {
 
 // A name from a link only goes to a try that has none.
 pub fn Notebook.offer_name(edit self, rules: [Rule], name: Str) {
+  claim @tries.size == (old @tries).size and @next_number == old @next_number
+  claim every at, one in old @tries {
+    @tries[at]
+      == if one.rules == rules
+          and one.name.is_empty()
+          and try_name.from_typed(name) is some(given) {
+            Try { ..one, name: given }
+          } else {
+            one
+          }
+  }
+
+  // No link can cost the player a name that they have.
+  claim every one in old @tries { one.name.is_empty() or @tries.has(one) }
+
   if @find(rules) is some(one) and one.name.is_empty() { _ = @set_name(rules, name) }
 }
 

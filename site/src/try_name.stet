@@ -19,5 +19,13 @@ pub fn length(typed: Str) -> Int {
 
 // The name to keep, which is empty for no name, or none if it's too long.
 pub fn from_typed(typed: Str) -> Text? {
+  claim (result is none) == (length(typed) > 24)
+  claim if result is some(name) { name == unicode.trim(typed) }
+
   if length(typed) > most_characters { none } else { Text(unicode.trim(typed)) }
+}
+
+// So a name that's kept here will be accepted from a link.
+pub proof fn a_kept_name_is_accepted_again(typed: Str) {
+  claim if from_typed(typed) is some(name) { from_typed(name) == name }
 }

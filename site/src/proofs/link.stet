@@ -61,3 +61,27 @@ proof fn same_parts(a: [u8], b: [u8]) {
   parts_rejoin(a, a.parts('/'), ['/'])
   parts_rejoin(b, b.parts('/'), ['/'])
 }
+
+proof fn a_name_reads_back(name: Str) {
+  require is_name(name) and not name.is_empty()
+  claim decode_name(codec.base64_url(name)) == name
+  claim not codec.base64_url(name).has('/')
+
+  codec.base64_round_trip(name.bytes, codec.base64_url_safe)
+}
+
+proof fn parts_of_a_named_link(written: Str, plain: Str, text: Str) {
+  require not written.has('/') and text == "named/{written}/{plain}"
+  claim text.cut('/') is (first, some(after))
+    and first == "named"
+    and after.cut('/') is (second, some(rest))
+    and second == written
+    and rest == plain
+}
+
+proof fn a_cut_after_the_name(written: Str, plain: Str, kept: Str, lost: Str) {
+  require not written.has('/') and kept + lost == "named/{written}/{plain}"
+  claim if kept.cut('/') is (first, some(after)) {
+    first == "named" and if after.cut('/') is (_, some(rest)) { rest + lost == plain }
+  }
+}
