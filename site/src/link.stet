@@ -143,7 +143,6 @@ pub proof fn opens_with_its_name(storm: Storm, rules: [Rule], name: Str, text: S
     and called == name
 
   opens_as_it_was_shared(storm, rules, encode(storm, rules))
-  no_name_changes_nothing(storm, rules, text)
   if name.is_empty() { return }
   a_name_reads_back(name)
   parts_of_a_named_link(codec.base64_url(name), encode(storm, rules), text)

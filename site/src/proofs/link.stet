@@ -66,8 +66,6 @@ proof fn a_name_reads_back(name: Str) {
   require is_name(name) and not name.is_empty()
   claim decode_name(codec.base64_url(name)) == name
   claim not codec.base64_url(name).has('/')
-
-  codec.base64_round_trip(name.bytes, codec.base64_url_safe)
 }
 
 proof fn parts_of_a_named_link(written: Str, plain: Str, text: Str) {
