@@ -66,9 +66,9 @@ What's proved holds for every turn of every storm, with any manners.
 - Proved: each turn has the storm's wind, and starts with the spots, warmth and drafts that the last one left. A bird's new warmth and draft are worked out from that wind, its own warmth, whether it moved, and the birds that the record has around it.
 - Only tested: the colony at dusk, and the sums by which heat is gained and lost.
 
-**A shared link opens with just the sender's storm and manners, or not at all.**
-- Proved: the text after the # reads back as the storm and the manners that it was written from, and is refused if it's cut anywhere. An older link reads as the storm and the manners that it names. No other text is accepted.
-- Only tested: that the page copies that text, loads what it reads, and changes nothing when it gives the warning.
+**A shared link opens with just the sender's storm, manners and name, or not at all.**
+- Proved: the text after the # reads back as the storm, the manners and any name that it was written from, and is refused if it's cut anywhere. That holds for every name that can be given in the notebook. Without a name, the link is what it was before there were names. An older link reads as the storm and the manners that it names. No other text is accepted.
+- Only tested: that the page copies that text with the right try's name, loads what it reads, and changes nothing when it gives the warning.
 - A link that has lost everything after its # is just the page's address, so it gets no warning.
 
 **A link or a saved best always plays the same night, for the same stars.**
@@ -90,6 +90,11 @@ What's proved holds for every turn of every storm, with any manners.
 - Only tested: that the line is in order of when each was last run or put there, that the page passes the newest bests, that one tab doesn't erase another's tries, and all that the notebook shows.
 - A browser has no lock on its storage. So if two tabs save within a few milliseconds of each other, one's change may be lost, as it may for bests.
 
+**A name stays with its own manners, and a link never replaces one.**
+- Proved: naming changes just the name of the try with those manners, so no number, score, pin or place in line. The name is what was typed, without the white space at its ends. It's refused just when its count is above 24 or the try has gone, and then nothing changes. Writing down a score, pinning and making room change the name of no try that stays, and a new try has none. A name that's offered from a link goes to the try with those manners if it has none, and changes nothing else.
+- Only tested: how characters are counted, that the page offers a link's name at the first dawn and forgets it when it should, that names are saved and shared between tabs, and how they show.
+- A tab that has been open since before there were names doesn't know of them, and drops them if it saves the notebook.
+
 It's proved too that when one manner is said to hide another, it fits whenever the other does. The stories, the hints and all that's drawn are only tested.
 
 The proofs say nothing of a call that panics, and it isn't proved that none does. `stet prove` lists as assumed that looking at the spots beside a bird returns, which it would only fail to do some 2^63 spots from the start.
@@ -103,6 +108,7 @@ The proofs say nothing of a call that panics, and it isn't proved that none does
 - On the edge, "downwind" and "upwind" only set a walker's first step. It then follows the edge and may end up on any side, so a downwind walk can end upwind.
 - Every bird knows at once which way the wind blows, even deep inside. It feels a change in the wind's strength a turn later, and a sheltered bird later still. So a bird can be "in the wind" just after the storm has dropped below 40 km/h.
 - A night counts as run each time that it reaches dawn, even when it's replayed. Pinning a try doesn't count as running it.
+- A night that's replayed, or chosen in the notebook, gives a waiting name at dawn like any other.
 - If the notebook can't be saved, edited manners stay borrowed, so that your own aren't lost.
 - A notice takes the highest place in the window that's clear of the header and of the buttons that run a night, which include the notebook's scores. If there's none, as for two notices over a phone's notebook, it goes at the top.
 - The ice has no edges. The huddle marches, and the camera follows it.
@@ -116,14 +122,15 @@ It's all in site/src, with tests beside it.
 | The simulation, from the ground up | hex, ice, wind, storms, warmth, senses, manners, footwork, shuffle, colony, night |
 | What the simulation is proved to match, which is never run | fair_play, no_harm, one_piece, true_record |
 | Lemmas, for those, link and notebook | proofs/ |
-| Other plain functions | rulebook, rating, records, notebook, names, story, advice, link |
+| Other plain functions | rulebook, rating, records, notebook, try_name, names, story, advice, link |
 | The picture | point, scene, arrows, heat, paint_birds, paint_weather |
 | The page's state | draft, blizzard, saved |
-| The views | app, stage, caption, verdict, timeline, storm_picker, editor, roll_call, biography, guide, sharing, tries, clearing |
+| The views | app, stage, caption, verdict, timeline, storm_picker, editor, roll_call, biography, guide, sharing, tries, naming, clearing |
 
 The page uses Stet's look, icons, sortable list, data table, tabs, dialog, toasts and tooltips. It leaves out these, which might have fitted:
 
 - extra/data_table for the roll call, since that's a chart whose shape is the point.
 - That table's own sorting and phone cards for the notebook, since its orders only go one way, and a try's four scores belong in one row.
+- That table's grid for editing a name in place, since it makes the whole table a spreadsheet, and a name is all that's edited.
 - widgets/menus, since each choice is a few plain words, which suits a `<select>`.
 - widgets/shortcuts, since the focus is usually in a `<select>`, where letters already pick options.
