@@ -42,62 +42,65 @@ If the editor's manners are those of a named try, the link begins with `named/`,
 
 ## The rules that it keeps
 
-What's proved holds for every turn of every storm, with any manners.
+What's proved holds for every turn of every storm, with any manners. The proofs cover the rules, and not the page that uses them. So saving, keeping tabs in step, the stories, the hints and all that's shown are only tested. Nor is it proved that the page never stops with an error.
 
 **Each penguin acts on its first matching rule.**
-- Proved: the rule that's picked is the first that matches, and each feeling and each place fits just the birds that it should. Every bird gets one go in a turn. Unless it has already given way, it then swaps if its rule wants a place that's on offer, and takes the best such place. Failing that, if its rule walks and it has one to four neighbors in a row, it takes its first step the way that the rule says. It stops at the first snugger spot within 20 steps, and comes back if it runs out of steps or comes full circle.
-- Proved too: a bird makes no other kind of move, and one whose rule says to stand still keeps its spot. No bird goes without a swap while a place beside it that it wanted is on offer all turn.
-- Only tested: that a rule matches when both its feeling and its place fit, the words that the page has for each choice, the warmth at which each feeling begins, how snug a spot feels, which of two equally good ways is taken, that a walker turns as tightly as it can, and who goes first.
+- Proved: the rule that's picked is the first that matches, and each feeling and each place fits just the birds that it should. A manner that earns a warning such as "1 always fits first" really can never be used.
+- Proved: every bird gets one go in a turn, unless it has already given way. If its rule wants a place that a neighbor is offering, it swaps into the best such place. If not, and its rule walks, it takes its first step the way that the rule says, provided that it has one to four neighbors, all in a row. It stops at the first snugger spot within 20 steps, or else comes back.
+- Proved: a bird makes no other kind of move, and one whose rule says to stand still keeps its spot. No bird goes without a swap while a place that it wants is on offer beside it all turn.
+- Only tested: that a rule matches when both its feeling and its place fit, the warmth at which each feeling begins, how snug a spot feels, which of two equally good ways is taken, that a walker turns as tightly as it can, and who goes first.
 
 **It uses only its own warmth, the local wind and touching neighbors.**
-- Proved: a rule is picked from just the bird's warmth, the wind that reaches it, and the warmth of the birds that the record has on the six spots around it. At each step, a walker is told of just the birds around the spot that it has reached. Two birds that swap were touching, and a walk goes one spot at a time. footwork.stet chooses the steps from those facts and the wind's heading, and is never given the ice.
+- Proved: a rule is picked from just the bird's warmth, the wind that reaches it, and the warmth of the birds on the six spots around it. At each step, a walker is told of just the birds around the spot that it has reached. Two birds that swap were touching, and a walk goes one spot at a time.
 - Only tested: how much wind gets through the crowd, and how soon.
 
 **Two birds never occupy one spot, and the huddle stays in one piece.**
-- Proved: every move keeps both true, and both are true of the record of every turn. A walk counts as one move.
+- Proved: both are true after every move and every turn. A walk counts as one move.
 - Checked at run time: that they're true of the round huddle that a night starts from.
 - Birds move one after another but are drawn moving together, so their pictures may cross partway through a turn. A walk that turns back costs heat, but isn't drawn.
 
 **The score comes from the worst-off bird, with none omitted.**
-- Proved: the score is one bird's comfort, averaged over all 180 turns and rounded down, and none of the 300 had less. Being colder in a turn never gives more comfort. The life that a story is told from is that bird's own record. The roll call's list has every bird, in order of comfort, and begins with the bird that the night names as coldest, even in a tie.
-- Only tested: how much comfort a chilled bird has, and that the page tells that coldest bird's story.
+- Proved: the score is one bird's comfort, averaged over all 180 turns and rounded down, and none of the 300 had less. Being colder in a turn never gives more comfort. A bird's life is made of its own 180 turns. The roll call has every bird, in order of comfort, and begins with the one that's named as coldest, even in a tie.
+- Only tested: how much comfort a chilled bird has, and that the story on the page is that coldest bird's.
 
 **A night is one unbroken record.**
-- Proved: each turn has the storm's wind, and starts with the spots, warmth and drafts that the last one left. A bird's new warmth and draft are worked out from that wind, its own warmth, whether it moved, and the birds that the record has around it.
+- Proved: each turn has the storm's wind, and every bird starts it just as the last turn left it. A bird's new warmth, and the wind that reaches it, are worked out from the storm's wind, its own warmth, whether it moved, and the birds around it.
 - Only tested: the colony at dusk, and the sums by which heat is gained and lost.
 
 **A shared link opens with just the sender's storm, manners and name, or not at all.**
-- Proved: the text after the # reads back as the storm, the manners and any name that it was written from, and is refused if it's cut anywhere. That holds for every name that can be given in the notebook. Without a name, the link is what it was before there were names. An older link reads as the storm and the manners that it names. No other text is accepted.
-- Only tested: that the page copies that text with the right try's name, loads what it reads, and changes nothing when it gives the warning.
-- A link that has lost everything after its # is just the page's address, so it gets no warning.
+- Proved: a link reads back as the storm, the manners and any name that it was made from, and is refused if it's cut short anywhere after the #. A link without a name is written and read as it was before there were names, and an older link still opens.
+- Proved: only whole links and older ones are accepted, and a link's name has to keep to the notebook's limit. That check doesn't rule out a line break, which can't be typed in a name (see REVIEWS.md).
+- Only tested: that the page copies the link with the right try's name, loads what it reads, and changes nothing when it gives the warning.
+- Some damage gets no warning. A link that's changed in the middle may spell another name or other manners, and one that has lost everything after its # is just the page's address.
 
 **A link or a saved best always plays the same night, for the same stars.**
 - Only tested: every hour of every storm, every star's mark, and six whole nights down to each bird's last step (link.tests). Two of those are scored in Chromium too, and three stars are won in each storm.
 - The four storms, their stars and the sums for heat are fixed for good, so neither links nor saves need a version.
 
 **A player's work isn't lost.**
-- Proved: a best is only replaced by a higher score in the same storm, and up to five manners that are loaded into the editor are all kept, in order. Adding, rewriting, removing or moving a manner loses no other.
-- Only tested: reading and writing saves, that only an edit changes the saved manners, that your own go to the notebook before borrowed ones replace them, and that one tab doesn't erase another's edits.
+- Proved: a best is only replaced by a higher score in the same storm. A list of up to five manners loads into the editor whole and in order. Adding, rewriting, removing or moving a manner loses no other.
+- Only tested: that only an edit changes your saved manners, and that they go to the notebook before borrowed ones replace them.
+- If two tabs save within a few milliseconds of each other, one's change may be lost, whether it's to the manners, the bests or the notebook.
 
 **Every score in the notebook is what its manners earn, and none is above that storm's best.**
-- Proved: a score that's written down goes to just its own manners and storm, and changes no other. No score gets there any other way, except from a saved best. One that's within its best leaves the whole notebook so, and the search for a score that's above its best misses none.
-- Only tested: that the page writes down the night's own score, saves the best first, and gets the same score from "Try all four storms" as from watching.
-- If a score is ever above its best, as when the saved bests can't be read, that night is run again to mend both. This is only tested. Otherwise saves are believed, so a score that was changed by hand stays until its night is run.
+- Proved: a score that's written down goes to just its own manners and storm, and changes no other score. Scores get there in no other way, except from a saved best. If a score is ever above its storm's best, as when the saved bests can't be read, the check for that finds it.
+- Only tested: that the page writes down the night's own score and raises the best to match, that "Try all four storms" scores the same as watching, and that a score above its best is mended by running that night again.
+- Otherwise saves are believed, so a score that was changed by hand stays until its night is run.
 
 **The notebook never drops a try that's pinned or holds a best, and never lists the same manners twice.**
-- Proved: no two tries have the same manners or number, and there are at most 30, with at most 20 pinned. A save that breaks this counts as unreadable. A new try gets the next number. A try only goes when a new one needs its room, and then it's the first in line that's neither pinned nor a best. There's always such a try. A pin is refused just when it would be the 21st, and changes no other try.
-- Proved too: Worst is the lowest of four scores, a storm's highest is found, and each order has every try, in the order given above.
-- Only tested: that the line is in order of when each was last run or put there, that the page passes the newest bests, that one tab doesn't erase another's tries, and all that the notebook shows.
-- A browser has no lock on its storage. So if two tabs save within a few milliseconds of each other, one's change may be lost, as it may for bests.
+- Proved: a try that's pinned or holds a best always stays. No two tries have the same manners or number, and there are at most 30, with at most 20 pinned. A pin is refused just when it would be the 21st, and changes no other try.
+- Proved: there's always room for a new try. Adding one gives it the next number, and drops a try only if the notebook is full. The one that goes is the first in line that's neither pinned nor a best.
+- Proved: Worst is the lowest of four scores, each storm's highest is the right one, and each order has every try, sorted as described above.
+- Only tested: that the line starts with the try that was last run or put there longest ago, and that the page goes by the newest bests. It's also only tested that writing down a score, or adding a saved best, drops or renumbers no try beyond making room.
+- Checked at run time: that a saved notebook has no repeats and keeps to those limits. If not, it starts again from the bests, with no warning.
 
 **A name stays with its own manners, and a link never replaces one.**
-- Proved: naming changes just the name of the try with those manners, so no number, score, pin or place in line. The name is what was typed, without the white space at its ends. It's refused just when its count is above 24 or the try has gone, and then nothing changes. Writing down a score, pinning and making room change the name of no try that stays, and a new try has none. A name that's offered from a link goes to the try with those manners if it has none, and changes nothing else.
-- Only tested: how characters are counted, that the page offers a link's name at the first dawn and forgets it when it should, that names are saved and shared between tabs, and how they show.
-- A tab that has been open since before there were names doesn't know of them, and drops them if it saves the notebook.
+- Proved: naming a try changes only its name, and no number, score, pin or place in line. The name is what was typed, without the white space at its ends. It's refused just when it counts as more than 24 characters or the try has gone, and then nothing changes.
+- Proved: writing down a score, pinning and making room never change a name, and a new try has none. A link's name goes only to the try with the link's manners, and only if that has no name.
+- Only tested: how characters are counted, and that a link's name is given at the first dawn and forgotten when it should be.
+- Putting back a version of the page from before there were names erases them, as soon as it saves the notebook.
 
-It's proved too that when one manner is said to hide another, it fits whenever the other does. The stories, the hints and all that's drawn are only tested.
-
-The proofs say nothing of a call that panics, and it isn't proved that none does. `stet prove` lists as assumed that looking at the spots beside a bird returns, which it would only fail to do some 2^63 spots from the start.
+`stet prove` also lists one assumption: that looking at the spots beside a bird always works. It would only fail some 2^63 spots from the start.
 
 ## What the brief left open
 
