@@ -1,4 +1,4 @@
-import test_tabs { BrowserTab, becomes_true, css, wait }
+import test_tabs { BrowserTab, becomes_true, css, open_blank_tab, wait }
 import ./helpers {
   choose_storm, long_link, name_try, open_page, run_to_dawn, shown_name, text, try_all_four,
   try_numbers, try_scores, written,
@@ -314,4 +314,41 @@ test "a name of any kind comes through a link, and its notice fits a phone" {
     expect friend.bounding_boxes(css(".toast"))
       .all(box => 0.0 <= box.x and box.x + box.width <= 360.0)
   }
+}
+
+// As a middle click does, this opens a link in a tab that isn't on show.
+fn open_unseen(address: Str) -> BrowserTab {
+  tab = open_blank_tab(browser: "player")
+  tab.set_frame_rate(4)
+  tab.hide()
+  tab.visit(address)
+  tab
+}
+
+test "a damaged link in a background tab gives its warning when the tab is seen" {
+  set_time_limit(2m)
+  tab = open_unseen("/#3/turncoat/freezing-on_edge-walk_down")
+  wait(15s)
+  tab.show()
+  expect tab.is_visible(damaged)
+  wait(3s)
+  expect tab.is_visible(damaged) and written(tab) == starter
+  expect text(tab, "[role=tab][aria-selected=true]") == "First Snow"
+}
+
+test "a named link in a background tab says its name once, and gives it at dawn" {
+  set_time_limit(2m)
+  tab = open_unseen(
+    "/#named/U2xvdyBzaHVmZmxl/2/turncoat/chilled-anywhere-walk_downwind/too_warm-anywhere-make_room"
+  )
+  wait(15s)
+  tab.show()
+  wait(3s)
+  expect tab.is_visible("Shared manners loaded: Slow shuffle")
+  wait(3s)
+  tab.hide()
+  tab.show()
+  expect tab.count(css(".toast")) == 0
+  run_to_dawn(tab)
+  expect try_scores(tab, 1) == "– 21 – –" and shown_name(tab, 1) == "Slow shuffle"
 }
