@@ -3,6 +3,7 @@ import ./helpers {
   choose_storm, long_link, name_try, open_page, run_to_dawn, shown_name, text, try_all_four,
   try_numbers, try_scores, written,
 }
+import ./manners
 
 with test_tabs
 
@@ -351,4 +352,42 @@ test "a named link in a background tab says its name once, and gives it at dawn"
   expect tab.count(css(".toast")) == 0
   run_to_dawn(tab)
   expect try_scores(tab, 1) == "– 21 – –" and shown_name(tab, 1) == "Slow shuffle"
+}
+
+test "any link's notice lasts five seconds from when its tab is first seen" {
+  set_time_limit(3m)
+  (address, notice) = each(
+    ("/#1/carousel/cozy-inside-circle", "Shared manners loaded."),
+    ("/#named/YQ/1/carousel/cozy-inside-circle", "Shared manners loaded: a"),
+    ("/#named/YQ/{link.encode(:carousel, manners.starter)}", "Shared manners loaded: a"),
+    ("/#1/carousel", damaged),
+  )
+
+  // A browser may put a background tab away, and load its address again when it's wanted.
+  (was_open, time_unseen, is_reloaded) =
+    each((false, 2s, false), (false, 1m, true), (true, 1m, false))
+  tab = open_unseen(if was_open { "/" } else { address })
+  if was_open {
+    tab.show()
+    tab.hide()
+    tab.visit(address)
+  }
+
+  wait(time_unseen)
+  if is_reloaded { tab.reload() }
+  tab.show()
+  wait(4500ms)
+  expect tab.is_visible(notice) and tab.count(css(".toast")) == 1
+  wait(1500ms)
+  tab.hide()
+  tab.show()
+  expect tab.count(css(".toast")) == 0
+}
+
+test "a link's manners are there with its notice, whatever other tabs saved before it was seen" {
+  set_time_limit(2m)
+  tab = open_unseen("/#named/YQ/{link.encode(:carousel, manners.starter)}")
+  tab.store(:local, "huddle.draft", "[]", is_heard: each(true, false))
+  tab.show()
+  expect tab.is_visible("Shared manners loaded: a") and written(tab) == starter
 }
