@@ -21,6 +21,8 @@ The browser keeps your manners, your best scores and your notebook, the same in 
 
 A shared link gives its number of manners first, as one digit from 0 to 5: `#2/turncoat/chilled-anywhere-walk_downwind/too_warm-anywhere-make_room`. It opens only if a storm and exactly that many whole manners follow. Otherwise the page says that the link is damaged, and nothing else changes. Older links, which begin with a storm's name, still open, but they can't be checked for a cut: one that's cut just after its storm or a manner opens as a shorter list.
 
+A link in a background tab opens when that tab is first seen, so its notice has its five seconds from then.
+
 If the editor's manners are those of a named try, the link begins with `named/`, the name in base64url and a slash, and goes on as above: `#named/U2xvdyBzaHVmZmxl/2/turncoat/…`. The name comes first so that a link that's cut can't pass for one with a shorter name, or none. A link whose name couldn't have been given in the notebook is damaged.
 
 ### The notebook

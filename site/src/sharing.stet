@@ -2,6 +2,7 @@
 import browser
 import icons { Icon }
 import router
+import tab
 import widgets/dialog
 import widgets/toasts
 import ./blizzard
@@ -50,7 +51,9 @@ fn copy_link() {
   }
 }
 
+// A link stays in the address until its tab is seen, or its notice could be over by then.
 task open_link {
+  run while tab.visible
   restart on router.fragment()
 
   if router.fragment().is_empty() { return }
