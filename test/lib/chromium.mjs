@@ -10,14 +10,15 @@ import { setTimeout as sleep } from "node:timers/promises"
 
 const types = { ".html": "text/html", ".js": "text/javascript", ".svg": "image/svg+xml" }
 
-// Serves the site. While `connection.meddle` is set, it's given each reply to send or to hold.
+// Serves the site. While `connection.meddle` is set, it's given each reply to send or to hold. The
+// icon is left out, since the browser asks for that whenever it likes.
 async function serve(connection) {
   const server = createServer(async (request, response) => {
     const path = request.url === "/" ? "/index.html" : request.url
     const body = await readFile(join(process.env.SITE, path)).catch(() => null)
     if (body === null) return response.writeHead(404).end()
     response.setHeader("content-type", types[extname(path)] ?? "text/plain")
-    if (connection.meddle) connection.meddle(response, body)
+    if (connection.meddle && path !== "/icon.svg") connection.meddle(response, body)
     else response.end(body)
   })
 
