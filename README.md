@@ -5,7 +5,7 @@ Write up to five manners, such as "when chilled, walk downwind", and three hundr
 It's written in Stet, whose pages are experimental. It has only been tried in Chromium.
 
     stet run --watch    # serves the page, and needs Node 22.15 or later
-    stet test           # the page tests need Chromium
+    stet test --scripts # the page tests and the scripts in test/ need Chromium
     stet prove
     stet release        # writes site/dist, to be served at the top of a site
 
@@ -30,6 +30,7 @@ If the editor's manners are those of a named try, the link begins with `named/`,
 - A try is one list of manners, even an empty one, and the same manners in the same order are the same try. Tries are numbered from 1, and no number is reused. When a night reaches dawn, its score goes into the try for the manners that it ran with.
 - A try shows its score and stars in each storm, or a blank, and the lowest as "Worst" once it has all four. The highest score in each storm is marked, ties included, and so is the try that matches the editor.
 - The highest number comes first. Ordered by a storm or by Worst, the highest score comes first, blanks come last, and ties go by highest number.
+- "Try all four storms" needs no connection once the page has loaded. If its worker hasn't downloaded within 3 seconds, the page gives that up and works out the scores itself, standing still for a second or so.
 - Choosing a score or a blank borrows that try's manners, and plays that storm from dusk.
 - It holds 30 tries, of which 20 can be pinned. To make room it drops the one that was last run or put there longest ago, but never one that's pinned or whose manners are a storm's saved best.
 - Bests from before there was a notebook are its first tries, in the order of the storms. A saved notebook that can't be read starts again from the bests, and its numbers from 1.
@@ -120,7 +121,7 @@ What's proved holds for every turn of every storm, with any manners. The proofs 
 
 ## The code
 
-It's all in site/src, with tests beside it.
+It's all in site/src, with tests beside it. The scripts in test/ drive the built page in Chromium, for what a page test can't do.
 
 | Part | Files |
 |-|-|

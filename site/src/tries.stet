@@ -35,11 +35,28 @@ action try_all() {
   rules = copy draft.rules
 
   // Four nights take a second or more, so the page only does them itself if no worker will load.
-  attempts = await worker.run(() => records.in_every_storm(rules))
+  attempts = if await has_worker() {
+    await worker.run(() => records.in_every_storm(rules))
+  } else {
+    none
+  }
+
   saved.keep_nights(attempts else records.in_every_storm(rules))
   tried = saved.book.find(rules) else panic("these manners were just recorded")
   Window.focus("try-{tried.number}")
   Window.scroll_into_view("try-{tried.number}")
+}
+
+// A worker has to be downloaded, which on a stalled connection never ends. An empty job loads one
+// for the real job to use, so that a slow device isn't taken for a stall.
+fn has_worker() -> Bool {
+  await race(
+    () => await worker.run(() => true) else false,
+    () => {
+      await sleep(3s)
+      false
+    },
+  )
 }
 
 const orders: List<(Text, Order)> = [("Number", Order.number)]
