@@ -87,14 +87,14 @@ export async function until(what, seconds, isTrue) {
   }
 }
 
-// Runs a test with the page open in a fresh browser. `flags` are for Chromium.
-export async function withPage(test, flags = []) {
+// Runs a test with the page open in a fresh browser.
+export async function withPage(test) {
   const connection = { meddle: null }
   const server = await serve(connection)
   const profile = await mkdtemp(join(tmpdir(), "huddle-"))
   const chromium = spawn(
     process.env.CHROME_PATH ?? "chromium",
-    ["--headless", "--no-sandbox", "--remote-debugging-pipe", `--user-data-dir=${profile}`, ...flags],
+    ["--headless", "--no-sandbox", "--remote-debugging-pipe", `--user-data-dir=${profile}`],
     { stdio: ["ignore", "ignore", "ignore", "pipe", "pipe"] },
   )
 
