@@ -117,6 +117,7 @@ What's proved holds for every turn of every storm, with any manners. The proofs 
 - A night that's replayed, or chosen in the notebook, gives a waiting name at dawn like any other.
 - If the notebook can't be saved, edited manners stay borrowed, so that your own aren't lost.
 - A notice takes the highest place in the window that's clear of the header and of the buttons that run a night, which include the notebook's scores. If there's none, as for two notices over a phone's notebook, it goes at the top.
+- If the browser restarts its graphics, the picture comes back by itself, just as it was.
 - The ice has no edges. The huddle marches, and the camera follows it.
 
 ## The code

@@ -14,8 +14,11 @@ import ./warmth { Band }
 live current = Scene(blizzard.frame, blizzard.part_of_turn)
 
 pub view Stage() {
+  // A browser that restarts its graphics hands the canvas back empty.
+  var times_wiped = 0
+
   task paint {
-    restart on blizzard.frame, blizzard.part_of_turn, blizzard.followed
+    restart on blizzard.frame, blizzard.part_of_turn, blizzard.followed, @times_wiped
 
     await next_draw()
     canvas = document.element("canvas#colony")
@@ -37,6 +40,7 @@ pub view Stage() {
       tabindex={if blizzard.followed is none { -1 } else { 0 }}
       on.pointerup={pick_bird(event)}
       on.keydown={pick_next_bird(event)}
+      on.mount={element.on_contextrestored(_ => @times_wiped += 1)}
     ></canvas>
     <canvas
       class="snow"
