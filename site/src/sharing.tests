@@ -1,7 +1,7 @@
 import test_tabs { BrowserTab, becomes_true, css, open_blank_tab, wait }
 import ./helpers {
-  choose_storm, long_link, name_try, open_page, run_to_dawn, shown_name, text, try_all_four,
-  try_numbers, try_scores, written,
+  choose_storm, long_link, name_try, open_page, run_to_dawn, score_button, shown_name, text,
+  try_all_four, try_numbers, try_scores, written,
 }
 import ./manners
 
@@ -390,4 +390,37 @@ test "a link's manners are there with its notice, whatever other tabs saved befo
   tab.store(:local, "huddle.draft", "[]", is_heard: each(true, false))
   tab.show()
   expect tab.is_visible("Shared manners loaded: a") and written(tab) == starter
+}
+
+test "a link whose name has a line break is damaged, and one with a space isn't" {
+  set_time_limit(2m)
+  tab = open_page()
+  for name in ["YQpi", "YQ1i"] {
+    tab.visit("/#named/{name}/0/turncoat")
+    expect tab.is_visible(damaged) and written(tab) == starter
+    expect text(tab, "[role=tab][aria-selected=true]") == "First Snow"
+    expect becomes_true(30s, () => not tab.is_visible(damaged))
+  }
+
+  tab.visit("/#named/YSBi/0/turncoat")
+  expect tab.is_visible("Shared manners loaded: a b")
+}
+
+// What an earlier page saved, once it had taken #named/YQpi/0/turncoat to dawn and pinned the try.
+const earlier_bests = `{"bests":[{"storm":"turncoat","score":6,"rules":[]}]}`
+
+const earlier_notebook = `{"tries":[{"number":1,"rules":[],"scores":[null,6,null,null],`
+  + `"is_pinned":true,"name":"a\nb"}],"next_number":2}`
+
+test "a name that was saved with a line break is shown and shared with a space" {
+  set_time_limit(2m)
+  tab = open_blank_tab()
+  tab.set_frame_rate(4)
+  tab.store(:local, "huddle.records", earlier_bests)
+  tab.store(:local, "huddle.notebook", earlier_notebook)
+  tab.visit("/")
+  expect tab.attribute("Pin try 1", "aria-pressed") == "true" and try_scores(tab, 1) == "– 6 – –"
+  expect shown_name(tab, 1) == "a b"
+  tab.click(score_button(1, "Turncoat"))
+  expect share(tab) == "/#named/YSBi/0/turncoat"
 }
