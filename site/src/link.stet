@@ -191,3 +191,7 @@ pub proof fn nothing_else_opens_with_a_name(text: Str) {
     }
   }
 }
+
+pub proof fn no_link_puts_a_line_break_in_a_name(text: Str) {
+  claim if decode_named(text) is some((_, _, name)) { not name.has('\n') and not name.has('\r') }
+}

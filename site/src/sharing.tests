@@ -1,9 +1,11 @@
+import json
 import test_tabs { BrowserTab, becomes_true, css, open_blank_tab, wait }
 import ./helpers {
   choose_storm, long_link, name_try, open_page, run_to_dawn, score_button, shown_name, text,
   try_all_four, try_numbers, try_scores, written,
 }
 import ./manners
+import ./storms { Storm }
 
 with test_tabs
 
@@ -423,4 +425,29 @@ test "a name that was saved with a line break is shown and shared with a space" 
   expect shown_name(tab, 1) == "a b"
   tab.click(score_button(1, "Turncoat"))
   expect share(tab) == "/#named/YSBi/0/turncoat"
+}
+
+test "whatever breaks an earlier tab saves in a name, it's shown and shared with one space for each" {
+  set_time_limit(2m)
+  tab = open_page()
+  tab.store(:local, "huddle.records", earlier_bests)
+  tab.store(:local, "huddle.notebook", earlier_notebook)
+  tab.click(score_button(1, "Turncoat"))
+  tab.click("Pause")
+
+  // A carriage return and a line feed count as one character, so each of these has up to 24.
+  for line_break in ["\n", "\r", "\r\n"] {
+    for count in [1, 22] {
+      (saved_as, shown) = ("a{line_break.repeat(count)}b", "a{" ".repeat(count)}b")
+      tab.store(
+        :local,
+        "huddle.notebook",
+        earlier_notebook.replace(`"a\nb"`, json.encode(saved_as)),
+      )
+      tab.click("Rename try 1")
+      expect tab.value(css("dialog input")) == shown
+      tab.click("Cancel")
+      expect link.decode_named(share(tab).cut('#').1 else "") == some((Storm.turncoat, [], shown))
+    }
+  }
 }

@@ -21,6 +21,7 @@ pub fn length(typed: Str) -> Int {
 pub fn from_typed(typed: Str) -> Text? {
   claim (result is none) == (length(typed) > 24)
   claim if result is some(name) { name == unicode.trim(typed) }
+  claim if result is some(name) { not name.has('\n') and not name.has('\r') }
 
   if length(typed) > most_characters { none } else { Text(unicode.trim(typed)) }
 }
