@@ -23,7 +23,7 @@ A shared link gives its number of manners first, as one digit from 0 to 5: `#2/t
 
 A link in a background tab opens when that tab is first seen, so its notice has its five seconds from then.
 
-If the editor's manners are those of a named try, the link begins with `named/`, the name in base64url and a slash, and goes on as above: `#named/U2xvdyBzaHVmZmxl/2/turncoat/…`. The name comes first so that a link that's cut can't pass for one with a shorter name, or none. A link whose name couldn't have been given in the notebook is damaged.
+If the editor's manners are those of a named try, the link begins with `named/`, the name in base64url and a slash, and goes on as above: `#named/U2xvdyBzaHVmZmxl/2/turncoat/…`. The name comes first so that a link that's cut can't pass for one with a shorter name, or none. A link whose name couldn't have been given in the notebook is damaged, as is one whose name has a line feed or a carriage return.
 
 ### The notebook
 
@@ -38,7 +38,8 @@ If the editor's manners are those of a named try, the link begins with `named/`,
 ### Names
 
 - Any try can be given a name, which shows with its number just as it was typed. Two tries may have the same name. Naming a try neither pins it nor counts as running it, and a try that's dropped takes its name with it.
-- A name has up to 24 characters of any kind, once the white space at its ends is dropped. An empty one clears it. A longer one is refused with a reason, and the old name stays.
+- A name has up to 24 characters of any kind but a line break, once the white space at its ends is dropped. An empty one clears it. A longer one is refused with a reason, and the old name stays.
+- In a name that's pasted, or that an earlier version of the page saved, each line break becomes one space. A break is a line feed, a carriage return, or a carriage return and then a line feed.
 - A character is what a reader sees as one, which Unicode calls a grapheme cluster. So "ë", a flag and a family emoji each count once, however they were typed. One that's piled up from more than 16 code points, as no letter or emoji is, counts once for each 16 or part of 16. Otherwise a name from a link could fill the browser's storage.
 - Opening a link with a name says "Shared manners loaded: " and the name, even if the editor already had those manners, and changes nothing in the notebook. The first time that those manners then reach dawn in that tab, watched or by "Try all four storms", their try takes the name, unless it already has one.
 - A reload, or another link that opens, forgets a name that's still waiting. A damaged link, an edit or Undo doesn't. A name that's waiting isn't put in a link.
@@ -72,8 +73,8 @@ What's proved holds for every turn of every storm, with any manners. The proofs 
 
 **A shared link opens with just the sender's storm, manners and name, or not at all.**
 - Proved: a link reads back as the storm, the manners and any name that it was made from, and is refused if it's cut short anywhere after the #. A link without a name is written and read as it was before there were names, and an older link still opens.
-- Proved: only whole links and older ones are accepted, and a link's name has to keep to the notebook's limit. That check doesn't rule out a line break, which can't be typed in a name (see REVIEWS.md).
-- Only tested: that the page copies the link with the right try's name, loads what it reads, and changes nothing when it gives the warning.
+- Proved: only whole links and older ones are accepted, and a link's name has to keep to the notebook's limit and have no line break. Any name that the notebook accepts is accepted from a link.
+- Only tested: that the page copies the link with the right try's name, loads what it reads, and changes nothing when it gives the warning, and that a link's notice is never over before its tab has been seen. So is that a saved name still fits in a link once its line breaks are spaces.
 - Some damage gets no warning. A link that's changed in the middle may spell another name or other manners, and one that has lost everything after its # is just the page's address.
 
 **A link or a saved best always plays the same night, for the same stars.**
@@ -98,9 +99,10 @@ What's proved holds for every turn of every storm, with any manners. The proofs 
 - Checked at run time: that a saved notebook has no repeats and keeps to those limits. If not, it starts again from the bests, with no warning.
 
 **A name stays with its own manners, and a link never replaces one.**
-- Proved: naming a try changes only its name, and no number, score, pin or place in line. The name is what was typed, without the white space at its ends. It's refused just when it counts as more than 24 characters or the try has gone, and then nothing changes.
+- Proved: naming a try changes only its name, and no number, score, pin or place in line. The name is what was typed, on one line and without the white space at its ends. It's refused just when it counts as more than 24 characters or the try has gone, and then nothing changes.
 - Proved: writing down a score, pinning and making room never change a name, and a new try has none. A link's name goes only to the try with the link's manners, and only if that has no name.
-- Only tested: how characters are counted, and that a link's name is given at the first dawn and forgotten when it should be.
+- Proved: reading a saved notebook leaves no line break in a name, and changes nothing but the names that had one.
+- Only tested: how characters are counted, that a line break becomes just one space, and that a link's name is given at the first dawn and forgotten when it should be.
 - Putting back a version of the page from before there were names erases them, as soon as it saves the notebook.
 
 `stet prove` also lists one assumption: that looking at the spots beside a bird always works. It would only fail some 2^63 spots from the start.

@@ -123,12 +123,21 @@ test "a link with any name reads back, unless it's cut" (
 }
 
 test "a name can look like part of a link" {
-  name = each("", "a/0/turncoat", "named/", "100% #1?", "%2F", "a\u{0}\nb", "🇳🇴".repeat(24))
+  name = each("", "a/0/turncoat", "named/", "100% #1?", "%2F", "a\u{0}\t\u{2028}b", "🇳🇴".repeat(24))
   expect_whole_or_nothing(:carousel, manners.starter, name)
 }
 
 test "a link is refused if its name couldn't have been given, or its number is missing" {
-  for name in ["", " ", " a", "a".repeat(25), "e" + "\u{308}".repeat(384)] {
+  for name in [
+    "",
+    " ",
+    " a",
+    "a\nb",
+    "a\rb",
+    "a\u{0}\nb",
+    "a".repeat(25),
+    "e" + "\u{308}".repeat(384),
+  ] {
     expect decode_named("named/{codec.base64_url(name)}/0/turncoat") is none
   }
 

@@ -89,6 +89,23 @@ pub Notebook is Json
 
 pub fn Notebook.new() -> Notebook { Notebook { tries: [], next_number: 1 } }
 
+// Reads a saved notebook. An earlier page may have let a link put line breaks in its names.
+pub fn Notebook.from_saved(text: Str) -> Notebook? {
+  spec as_saved = json.try_decode<Notebook>(text)
+  claim (result is none) == (as_saved is none)
+  claim if result is some(book) and as_saved is some(before) {
+    book.next_number == before.next_number
+      and book.tries.size == before.tries.size
+      and every at, one in before.tries {
+        book.tries[at] == Try { ..one, name: try_name.on_one_line(one.name) }
+      }
+  }
+
+  book = try json.try_decode<Notebook>(text)
+  tries = book.tries.map(one => Try { ..one, name: try_name.on_one_line(one.name) })
+  Notebook { ..book, tries }
+}
+
 pub fn Notebook.find(self, rules: [Rule]) -> Try? { @tries.first_where(one => one.rules == rules) }
 
 pub fn Notebook.highest(self, storm: Storm) -> Int? {

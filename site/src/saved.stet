@@ -8,7 +8,7 @@ import ./records { Best, Records }
 
 live draft_slot = storage.slot("huddle.draft", manners.starter)
 live records_slot = storage.slot("huddle.records", Records {})
-live notebook_slot = storage.slot("huddle.notebook", Notebook())
+live notebook_slot = storage.slot("huddle.notebook", Notebook(), from_text: Notebook.from_saved)
 
 pub live last_draft = @draft_slot.value
 pub live bests = @records_slot.value

@@ -17,13 +17,23 @@ pub fn length(typed: Str) -> Int {
   count
 }
 
+// Each line break becomes one space. A carriage return and then a line feed are one break, as
+// they're one character, so this never makes a name longer.
+pub fn on_one_line(text: Str) -> Text {
+  claim not result.has('\n') and not result.has('\r')
+  claim if not text.has('\n') and not text.has('\r') { result == text }
+
+  text.replace("\r\n", " ").replace("\r", " ").replace("\n", " ")
+}
+
 // The name to keep, which is empty for no name, or none if it's too long.
 pub fn from_typed(typed: Str) -> Text? {
-  claim (result is none) == (length(typed) > 24)
-  claim if result is some(name) { name == unicode.trim(typed) }
+  claim (result is none) == (length(on_one_line(typed)) > 24)
+  claim if result is some(name) { name == unicode.trim(on_one_line(typed)) }
   claim if result is some(name) { not name.has('\n') and not name.has('\r') }
 
-  if length(typed) > most_characters { none } else { Text(unicode.trim(typed)) }
+  line = on_one_line(typed)
+  if length(line) > most_characters { none } else { Text(unicode.trim(line)) }
 }
 
 // So a name that's kept here will be accepted from a link.

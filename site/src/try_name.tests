@@ -19,3 +19,31 @@ test "a pile of accents counts once for each 16 code points" {
 test "a name that was kept can be given again" (typed: Text) {
   if from_typed(typed) is some(name) { expect from_typed(name) == name }
 }
+
+test "each line break becomes one space, and nothing else does" {
+  expect on_one_line("a\nb\rc\r\nd\n\re\r\r\n\nf") == "a b c d  e   f"
+  expect on_one_line("a\t\u{b}\u{c}\u{85}\u{2028}b") == "a\t\u{b}\u{c}\u{85}\u{2028}b"
+}
+
+// Line breaks, and characters that join on to a space or to each other.
+const pieces: List<Text> = [
+  "a",
+  " ",
+  "\n",
+  "\r",
+  "\r\n",
+  "\u{308}",
+  "\u{308}".repeat(16),
+  "\u{600}",
+  "\u{200d}",
+  "🐧",
+  "🇳",
+]
+
+test "the longest name that an earlier page kept is still accepted on one line" (picks: List<u8>) {
+  middle = picks.map(pick => pieces[Int(pick) % pieces.size]).join("")
+  start = unicode.first_graphemes("a{middle}", 20)
+  if length("{start}b") > 24 { return }
+  earlier = "{start}b" + "c".repeat(24 - length("{start}b"))
+  expect from_typed(on_one_line(earlier)) == on_one_line(earlier)
+}
