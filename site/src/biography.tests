@@ -12,6 +12,7 @@ test "with no manners, the story is of a bird who never gets in" {
   tab.click("Run the blizzard")
   expect text(tab, "#story") == ""
   tab.click("Skip to dawn")
+  expect text(tab, "#story h2") == "The long night of Hugo Sleet"
   expect text(tab, "#story dd") == "0 | 0 min | 12 h | 0 times"
   expect text(tab, "#story li p").contains("It never comes.")
   choose_storm(tab, "Carousel")
@@ -74,4 +75,26 @@ test "the night's comfort is told apart from a moment's, and the hint says which
   expect text(tab, ".field-note")
     == "Few birds were let in. Look at the color of the birds just inside the edge. "
       + "Would those birds make room?"
+}
+
+test "a bird that's freezing only at dusk, or only at dawn, was freezing for one turn" {
+  set_time_limit(2m)
+  tab = open_page("/#1/turncoat/anything-in_wind-circle")
+  run_to_dawn(tab)
+  expect text(tab, ".score b") == "14"
+  for (place, name, time) in [(107, "Ingrid Pebble", "18:00"), (163, "Ingrid Waddles", "06:00")] {
+    tab.type("Bird to follow", "{place}")
+    expect text(tab, "#story h2") == "The long night of {name}"
+    expect text(tab, "#story li > *")
+      .contains("{time} | This is the worst of it. Ingrid is freezing")
+    expect text(tab, "#story dl > :nth-child(3) > *") == "Freezing | 4 min"
+  }
+}
+
+test "the starting manners leave Una Waddles freezing for 1 h 16 min" {
+  set_time_limit(2m)
+  tab = open_page()
+  run_to_dawn(tab)
+  expect text(tab, "#story h2, #story dl > :nth-child(3) > *")
+    == "The long night of Una Waddles | Freezing | 1 h 16 min"
 }
