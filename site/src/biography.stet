@@ -8,7 +8,7 @@ import ./names
 import ./night { Night }
 import ./storms { turns_in_a_night }
 import ./story
-import ./warmth { chilled_below, freezing_below, max_warmth }
+import ./warmth { chilled_below, max_warmth }
 
 pub view Biography(record: Night, bird: Bird) {
   live life = record.life(bird)
@@ -29,7 +29,7 @@ pub view Biography(record: Night, bird: Bird) {
         </div>
         <div>
           <dt>"Freezing"</dt>
-          <dd>{story.duration(@life.count(entry => entry.warmth < freezing_below))}</dd>
+          <dd>{story.duration(story.turns_freezing(@life))}</dd>
         </div>
         <div>
           <dt>"Given room"</dt>

@@ -2,7 +2,7 @@
 import ./colony { Entry }
 import ./names
 import ./storms { minutes_in_a_turn }
-import ./warmth { Band, chilled_below }
+import ./warmth { Band, chilled_below, freezing_below }
 import ./wind
 
 // `turn` is how many turns were over when it happened.
@@ -121,6 +121,16 @@ fn lowest_point(name: Str, life: [Entry]) -> Chapter? {
   turn = try warmths.find(lowest)
   state = "{Band.of(lowest).label}, and comfort is down to {warmth.comfort(lowest)}"
   Chapter { turn, text: "This is the worst of it. {name} is {state}." }
+}
+
+pub fn turns_freezing(life: [Entry]) -> Int { life.count(entry => entry.warmth < freezing_below) }
+
+// Only the chapter on a bird's lowest point ever calls it freezing.
+pub proof fn freezing_agrees_with_the_story(name: Str, life: [Entry]) {
+  require life.size > 0
+  claim (turns_freezing(life) > 0)
+    == (lowest_point(name, life) is some(chapter)
+      and chapter.text.starts_with("This is the worst of it. {name} is freezing"))
 }
 
 fn dawn(name: Str, life: [Entry]) -> Chapter {

@@ -108,6 +108,7 @@ test "every bird's story agrees with its night" (storm: Storm, rules: [Rule; 3])
       expect warmths.all(amount => amount >= 6000)
     }
 
+    expect (turn_of(tale, "freezing") is none) == (turns_freezing(life) == 0)
     if turn_of(tale, "first walk") is some(turn) {
       expect life.find_where(entry => entry.move is :walked(_) | :turned_back) == turn
     }
@@ -115,6 +116,14 @@ test "every bird's story agrees with its night" (storm: Storm, rules: [Rule; 3])
     expect turn_of(tale, "first to make room")
       == life.find_where(entry => entry.move is :squeezed_past(_))
   }
+}
+
+type NearFreezing = Int where 2998 <= it <= 3002
+
+test "a bird has time freezing just when its story says so" (warmths: [NearFreezing; 4]) {
+  var life = List.filled_by(3, turn => moment(false, warmths[turn + 1]))
+  for turn, edit entry in life { entry.felt.warmth = warmths[turn] }
+  expect (turns_freezing(life) > 0) == told(life).any(line => line.contains("freezing"))
 }
 
 fn turn_of(tale: [Chapter], words: Str) -> Int? {
