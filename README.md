@@ -46,7 +46,7 @@ If the editor's manners are those of a named try, the link begins with `named/`,
 
 ## The rules that it keeps
 
-What's proved holds for every turn of every storm, with any manners. The proofs cover the rules, and not the page that uses them. So saving, keeping tabs in step, the stories, the hints and all that's shown are only tested. Nor is it proved that the page never stops with an error.
+What's proved holds for every turn of every storm, with any manners. The proofs cover the rules, and not the page that uses them. So saving, keeping tabs in step, most of each story, the hints and all that's shown are only tested. Nor is it proved that the page never stops with an error.
 
 **Each penguin acts on its first matching rule.**
 - Proved: the rule that's picked is the first that matches, and each feeling and each place fits just the birds that it should. A manner that earns a warning such as "1 always fits first" really can never be used.
@@ -66,6 +66,10 @@ What's proved holds for every turn of every storm, with any manners. The proofs 
 **The score comes from the worst-off bird, with none omitted.**
 - Proved: the score is one bird's comfort, averaged over all 180 turns and rounded down, and none of the 300 had less. Being colder in a turn never gives more comfort. A bird's life is made of its own 180 turns. The roll call has every bird, in order of comfort, and begins with the one that's named as coldest, even in a tie.
 - Only tested: how much comfort a chilled bird has, and that the story on the page is that coldest bird's.
+
+**A bird's "Freezing" is 0 min just when its story never calls it freezing.**
+- Proved: a bird has some time freezing just when the chapter on its worst moment says that it's freezing.
+- Only tested: that no other chapter calls it that, how long the time is, and that the page shows it.
 
 **A night is one unbroken record.**
 - Proved: each turn has the storm's wind, and every bird starts it just as the last turn left it. A bird's new warmth, and the wind that reaches it, are worked out from the storm's wind, its own warmth, whether it moved, and the birds around it.
@@ -111,6 +115,7 @@ What's proved holds for every turn of every storm, with any manners. The proofs 
 
 - A bird that no manner fits stands still.
 - Comfort runs from 0 to 100, and being too warm neither adds to it nor takes from it. "The coldest bird" and "the worst-off bird" both mean the one with least comfort over the night, even if another had less warmth on average. No bird dies or drops out.
+- A bird's "Freezing" counts the turns that it ends freezing. If it's freezing at dusk, its first turn counts however it ends, and just once.
 - Birds are compared before their comfort is rounded, and an exact tie for coldest goes to the one with the lowest number.
 - A turn is four minutes, in which a walker can feel its way up to 20 steps along the edge. It remembers how its own spot felt, and comes back if it finds none snugger. With one step to a turn, walkers jammed or scattered, and walking downwind hardly ever helped.
 - On the edge, "downwind" and "upwind" only set a walker's first step. It then follows the edge and may end up on any side, so a downwind walk can end upwind.

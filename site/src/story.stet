@@ -115,6 +115,8 @@ fn worst_gust(name: Str, life: [Entry]) -> Chapter? {
 }
 
 fn lowest_point(name: Str, life: [Entry]) -> Chapter? {
+  require life.size > 0
+
   warmths = [life[0].felt.warmth] + life.map(entry => entry.warmth)
   lowest = try warmths.min()
   if lowest >= chilled_below { return none }
@@ -123,7 +125,13 @@ fn lowest_point(name: Str, life: [Entry]) -> Chapter? {
   Chapter { turn, text: "This is the worst of it. {name} is {state}." }
 }
 
-pub fn turns_freezing(life: [Entry]) -> Int { life.count(entry => entry.warmth < freezing_below) }
+// A turn counts if the bird ends it freezing, and the first also counts if it's freezing at dusk.
+pub fn turns_freezing(life: [Entry]) -> Int {
+  require life.size > 0
+
+  first = if min(life[0].felt.warmth, life[0].warmth) < freezing_below { 1 } else { 0 }
+  first + life[1..].count(entry => entry.warmth < freezing_below)
+}
 
 // Only the chapter on a bird's lowest point ever calls it freezing.
 pub proof fn freezing_agrees_with_the_story(name: Str, life: [Entry]) {

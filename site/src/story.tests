@@ -120,10 +120,24 @@ test "every bird's story agrees with its night" (storm: Storm, rules: [Rule; 3])
 
 type NearFreezing = Int where 2998 <= it <= 3002
 
-test "a bird has time freezing just when its story says so" (warmths: [NearFreezing; 4]) {
-  var life = List.filled_by(3, turn => moment(false, warmths[turn + 1]))
+// `warmths` has dusk's, and then the one at the end of each turn.
+fn life_of(warmths: [Warmth]) -> List<Entry> {
+  var life = warmths[1..].map(after => moment(false, after))
   for turn, edit entry in life { entry.felt.warmth = warmths[turn] }
+  life
+}
+
+test "a bird has time freezing just when its story says so" (warmths: [NearFreezing; 4]) {
+  life = life_of(warmths.map(amount => amount))
   expect (turns_freezing(life) > 0) == told(life).any(line => line.contains("freezing"))
+}
+
+test "freezing at dusk counts the first turn once, and a later turn counts only by how it ends" {
+  expect turns_freezing(life_of([2999, 3000, 3000])) == 1
+  expect turns_freezing(life_of([2999, 2999, 3000])) == 1
+  expect turns_freezing(life_of([3000, 2999, 3000])) == 1
+  expect turns_freezing(life_of([2999, 3000, 2999, 3000])) == 2
+  expect turns_freezing(life_of([2999, 2999, 2999, 2999])) == 3
 }
 
 fn turn_of(tale: [Chapter], words: Str) -> Int? {
