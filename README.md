@@ -2,7 +2,7 @@
 
 Write up to five manners, such as "when chilled, walk downwind", and three hundred penguins follow them through a blizzard. You watch the night as a moving heat map. At dawn your score is the comfort of whichever bird was coldest, and you get to read its life story.
 
-It's written in Stet, whose pages are experimental. It has only been tried in Chromium.
+It's written in Stet, whose pages are experimental. It has only been tried in Chromium. A light high-contrast theme hides the story's strip for time inside, and dims the drag handles.
 
     stet run --watch    # serves the page, and needs Node 22.15 or later
     stet test --scripts # the page tests and the scripts in test/ need Chromium
@@ -42,6 +42,7 @@ If the editor's manners are those of a named try, the link begins with `named/`,
 - In a name that's pasted, or that an earlier version of the page saved, each line break becomes one space. A break is a line feed, a carriage return, or a carriage return and then a line feed.
 - A character is what a reader sees as one, which Unicode calls a grapheme cluster. So "ë", a flag and a family emoji each count once, however they were typed. One that's piled up from more than 16 code points, as no letter or emoji is, counts once for each 16 or part of 16. Otherwise a name from a link could fill the browser's storage.
 - Opening a link with a name says "Shared manners loaded: " and the name, even if the editor already had those manners, and changes nothing in the notebook. The first time that those manners then reach dawn in that tab, watched or by "Try all four storms", their try takes the name, unless it already has one.
+- That notice may misplace a right-to-left name's punctuation.
 - A reload, or another link that opens, forgets a name that's still waiting. A damaged link, an edit or Undo doesn't. A name that's waiting isn't put in a link.
 
 ## The rules that it keeps
@@ -89,6 +90,7 @@ What's proved holds for every turn of every storm, with any manners. The proofs 
 - Proved: a best is only replaced by a higher score in the same storm. A list of up to five manners loads into the editor whole and in order. Adding, rewriting, removing or moving a manner loses no other.
 - Only tested: that only an edit changes your saved manners, and that they go to the notebook before borrowed ones replace them.
 - If two tabs save within a few milliseconds of each other, one's change may be lost, whether it's to the manners, the bests or the notebook.
+- A browser that crashes can lose its last minute of saves.
 
 **Every score in the notebook is what its manners earn, and none is above that storm's best.**
 - Proved: a score that's written down goes to just its own manners and storm, and changes no other score. Scores get there in no other way, except from a saved best. If a score is ever above its storm's best, as when the saved bests can't be read, the check for that finds it.
