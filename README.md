@@ -79,7 +79,7 @@ What's proved holds for every turn of every storm, with any manners. The proofs 
 **A shared link opens with just the sender's storm, manners and name, or not at all.**
 - Proved: a link reads back as the storm, the manners and any name that it was made from, and is refused if it's cut short anywhere after the #. A link without a name is written and read as it was before there were names, and an older link still opens.
 - Proved: only whole links and older ones are accepted, and a link's name has to keep to the notebook's limit and have no line break. Any name that the notebook accepts is accepted from a link.
-- Only tested: that the page copies the link with the right try's name, loads what it reads, and changes nothing when it gives the warning, and that a link's notice is never over before its tab has been seen. So is that a saved name still fits in a link once its line breaks are spaces.
+- Only tested: that the page copies the link with the right try's name, loads what it reads, and changes nothing when it gives the warning, and that a link's notice is never over before its tab has been seen. It's also only tested that a saved name still fits in a link once its line breaks are spaces. A name that was changed by hand in the browser's storage may not.
 - Some damage gets no warning. A link that's changed in the middle may spell another name or other manners, and one that has lost everything after its # is just the page's address.
 
 **A link or a saved best always plays the same night, for the same stars.**
