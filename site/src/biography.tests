@@ -1,5 +1,5 @@
 import test_tabs { css }
-import ./helpers { choose_storm, open_page, run_to_dawn, text }
+import ./helpers { choose_storm, long_link, open_page, run_to_dawn, text }
 import ./link
 import ./manners
 
@@ -97,4 +97,16 @@ test "the starting manners leave Una Waddles freezing for 1 h 16 min" {
   run_to_dawn(tab)
   expect text(tab, "#story h2, #story dl > :nth-child(3) > *")
     == "The long night of Una Waddles | Freezing | 1 h 16 min"
+}
+
+test "the coldest bird and the warmest each have their own figures" {
+  set_time_limit(2m)
+  tab = open_page(long_link)
+  run_to_dawn(tab)
+  expect text(tab, "#story dt") == "Average comfort | Inside | Freezing | Given room"
+  expect text(tab, "#story h2, #story dd")
+    == "The long night of Tobin Floe | 73 | 8 h 20 min | 1 h 20 min | 54 times"
+  tab.type("Bird to follow", "300")
+  expect text(tab, "#story h2, #story dd")
+    == "The long night of Dot Floe | 98 | 10 h 28 min | 0 min | 46 times"
 }

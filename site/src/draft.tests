@@ -1,6 +1,8 @@
 import random
-import test_tabs { BrowserTab, wait }
-import ./helpers { long_link, open_page, score_button, text, try_numbers, try_scores, written }
+import test_tabs { BrowserTab, becomes_true, wait }
+import ./helpers {
+  long_link, open_page, run_to_dawn, score_button, text, try_numbers, try_scores, written,
+}
 
 with test_tabs
 
@@ -82,4 +84,21 @@ test "if the notebook can't be saved, an edit to borrowed manners leaves the pla
   tab.reload()
   expect written(tab) == ["freezing on_edge walk_downwind"]
   expect text(tab, ".tries li") == "When chilled or colder, anywhere: walk downwind"
+}
+
+test "a best or a try says that it has loaded its manners, unless they were already there" {
+  set_time_limit(2m)
+  tab = open_page()
+  run_to_dawn(tab)
+  tab.click("Remove manner 2")
+  tab.click("Use those manners")
+  expect tab.is_visible("Your best manners are back.")
+  tab.click("Undo")
+  tab.press_in(score_button(1, "Turncoat"), "enter")
+  expect tab.is_visible("Try 1's manners loaded.")
+  expect becomes_true(30s, () => text(tab, ".toast") == "")
+  tab.click(score_button(1, "White Howl"))
+  expect text(tab, ".toast") == ""
+  tab.click("Skip to dawn")
+  expect try_scores(tab, 1) == "57 – – 18"
 }

@@ -451,3 +451,75 @@ test "whatever breaks an earlier tab saves in a name, it's shown and shared with
     }
   }
 }
+
+const starter_in_a_link = "chilled-anywhere-walk_downwind/too_warm-anywhere-make_room"
+
+test "a link to the manners that are already there changes just the storm, and says nothing" {
+  set_time_limit(2m)
+  tab = open_page("/#2/carousel/{starter_in_a_link}")
+  expect on_show(tab) == "Carousel" and text(tab, ".toast") == "" and not tab.is_visible("Undo")
+  expect outcome(tab) == "23 | Carousel | The long night of Alf Rime"
+}
+
+test "a link to the player's own manners ends a borrowing, and puts nothing in the notebook" {
+  set_time_limit(2m)
+  tab = open_page("/#0/turncoat")
+  expect tab.is_visible("Undo") and tab.is_visible("Shared manners loaded.")
+  expect becomes_true(30s, () => text(tab, ".toast") == "")
+  tab.visit("/#2/white_howl/{starter_in_a_link}")
+  expect tab.is_visible("Shared manners loaded.") and on_show(tab) == "White Howl"
+  expect written(tab) == starter and not tab.is_visible("Undo") and try_numbers(tab).is_empty()
+}
+
+test "a hidden tab that's sent two links opens only the last" {
+  set_time_limit(2m)
+  tab = open_page()
+  tab.hide()
+  for address in ["/#named/UmluZw/0/turncoat", "/#0/carousel"] { tab.visit(address) }
+  tab.show()
+  expect tab.is_visible("Shared manners loaded.") and tab.count(css(".toast")) == 1
+  expect on_show(tab) == "Carousel"
+  run_to_dawn(tab)
+  expect try_scores(tab, 1) == "– – 7 –" and shown_name(tab, 1) is none
+}
+
+test "a name waits for a dawn in the tab that opened its link" {
+  set_time_limit(2m)
+  tabs = [open_page("/#named/UmluZw/0/turncoat"), open_page("/#0/carousel")]
+  run_to_dawn(tabs[1])
+  for either in tabs {
+    expect try_scores(either, 1) == "– – 7 –" and shown_name(either, 1) is none
+  }
+
+  run_to_dawn(tabs[0])
+  for either in tabs {
+    expect try_scores(either, 1) == "– 6 7 –" and shown_name(either, 1) == "Ring"
+  }
+}
+
+test "a night that's run to mend a lost best doesn't give a waiting name" {
+  set_time_limit(2m)
+  tab = open_page()
+  run_to_dawn(tab)
+  tab.visit("/#named/UmluZw/2/turncoat/{starter_in_a_link}")
+  tab.store(:local, "huddle.records", none, is_heard: false)
+  tab.hide()
+  tab.show()
+  expect tab.stored(:local, "huddle.records") is not none
+  choose_storm(tab, "First Snow")
+  expect text(tab, ".best b") == "57" and shown_name(tab, 1) is none
+  choose_storm(tab, "Turncoat")
+  run_to_dawn(tab)
+  expect try_scores(tab, 1) == "57 21 – –" and shown_name(tab, 1) == "Ring"
+}
+
+test "a named link with five manners is shared again just as it came" {
+  set_time_limit(2m)
+  address = "/#named/Rml2ZSBmb3IgdGhlIGhvd2w/5/white_howl/cozy-anywhere-make_room"
+    + "/freezing-by_freezing-walk_downwind/freezing-in_wind-circle/chilled-sheltered-stand_still"
+    + "/anything-anywhere-push_in"
+  tab = open_page(address)
+  expect tab.is_visible("Shared manners loaded: Five for the howl")
+  expect outcome(tab) == "15 | White Howl | The long night of Kip Waddles"
+  expect share(tab) == address
+}
