@@ -3,8 +3,8 @@ import ./manners { Rule }
 import ./storms { Storm }
 
 fn hint_for(address: Str) -> Hint {
-  (storm, rules) = link.decode(address) else panic("the test's link is wrong")
-  hint(Night(storm, rules))
+  shared = link.decode(address) else panic("the test's link is wrong")
+  hint(Night(shared.storm, shared.rules))
 }
 
 expect hint_for("first_snow/chilled-anywhere-push_in") == :nobody_moved

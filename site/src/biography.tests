@@ -43,8 +43,8 @@ test "the chart and the chapters are the coldest bird's, and a chapter plays its
 test "the figures count the right turns" {
   set_time_limit(2m)
   address = "turncoat/chilled-anywhere-push_in/cozy-anywhere-make_room"
-  (storm, rules) = link.decode(address) else panic("the test's link is wrong")
-  (tab, record) = (open_page("/#{address}"), Night(storm, rules))
+  shared = link.decode(address) else panic("the test's link is wrong")
+  (tab, record) = (open_page("/#{address}"), Night(shared.storm, shared.rules))
   run_to_dawn(tab)
   var inside = 0, freezing = 0, welcomes = 0
   for frame in record.frames {

@@ -1,5 +1,6 @@
-// A storm and a list of manners as the end of a link, such as "1/turncoat/cozy-inside-make_room".
-// The number of manners comes first, so that a link that's cut short can't pass for a shorter list.
+// What follows the # in a shared link, such as "named/Wm_Dqw/1/turncoat/cozy-inside-make_room". Any
+// name comes first and then the number of manners, so that a link that's cut short can't pass for
+// one with no name or a shorter list.
 import codec
 import ./manners { Action, Feeling, Place, Rule }
 import ./rulebook { most_rules }
@@ -8,38 +9,58 @@ import ./try_name
 
 part proofs/link
 
-pub fn encode(storm: Storm, rules: [Rule]) -> Text {
-  "{rules.size}/{storm.name}" + rules.map(rule => "/{encode_rule(rule)}").join("")
+// An empty name is no name.
+pub data Link { storm: Storm, rules: List<Rule>, name: Text = "" }
+
+pub fn encode(shared: Link) -> Text {
+  // Base64url has no slash, and nothing that a browser or a chat would escape.
+  front = if shared.name.is_empty() { "" } else { "named/{codec.base64_url(shared.name)}/" }
+  "{front}{shared.rules.size}/{shared.storm.name}"
+    + shared.rules.map(rule => "/{encode_rule(rule)}").join("")
 }
 
 fn encode_rule(rule: Rule) -> Text { "{rule.feeling.name}-{rule.place.name}-{rule.action.name}" }
 
-pub fn decode(text: Str) -> (Storm, List<Rule>)? {
+pub fn decode(text: Str) -> Link? {
   parts = text.split('/').list()
   first = try parts.first()
 
   // An older link begins with its storm, and has no number to check.
-  if Storm.from_name(first) is not none { return decode_parts(parts) }
-  (storm, rules) = try decode_parts(parts[1..])
-  if first == "{rules.size}" { (storm, rules) } else { none }
+  if Storm.from_name(first) is not none { return decode_from_storm(parts, "") }
+  if first != "named" { return decode_from_number(parts, "") }
+  name = try decode_name(try parts.get(1))
+  decode_from_number(parts[2..], name)
 }
 
-fn decode_parts(parts: [Str]) -> (Storm, List<Rule>)? {
+fn decode_name(written: Str) -> Text? {
+  bytes = try codec.from_base64_exact(written, codec.base64_url_safe)
+  name = try bytes.utf8()
+  if not name.is_empty() and try_name.from_typed(name) == name { Text(name) } else { none }
+}
+
+fn decode_from_number(parts: [Str], name: Str) -> Link? {
+  number = try parts.first()
+  shared = try decode_from_storm(parts[1..], name)
+  if number == "{shared.rules.size}" { shared } else { none }
+}
+
+fn decode_from_storm(parts: [Str], name: Str) -> Link? {
   claim (result is not none)
     == (1 <= parts.size <= 6
       and Storm.from_name(parts[0]) is not none
       and every at in 1..parts.size { decode_rule(parts[at]) is not none })
-  claim if result is some((storm, rules)) {
-    parts.size == rules.size + 1
-      and parts[0] == storm.name
-      and every at, rule in rules { decode_rule(parts[at + 1]) == rule }
+  claim if result is some(shared) {
+    parts.size == shared.rules.size + 1
+      and parts[0] == shared.storm.name
+      and shared.name == name
+      and every at, rule in shared.rules { decode_rule(parts[at + 1]) == rule }
   }
 
   storm = try Storm.from_name(try parts.first())
   var rules = List<Rule>()
   for part in parts[1..] { rules.push(try decode_rule(part)) }
 
-  if rules.size > most_rules { none } else { (storm, rules) }
+  if rules.size > most_rules { none } else { Link { storm, rules, name } }
 }
 
 fn decode_rule(text: Str) -> Rule? {
@@ -52,146 +73,68 @@ fn decode_rule(text: Str) -> Rule? {
   }
 }
 
-// A name goes in front, as in "named/Wm_Dqw/0/turncoat", so that no cut can lose just the name.
-// It's in base64url, which has no slash, and nothing that a browser or a chat would escape.
-pub fn encode_named(storm: Storm, rules: [Rule], name: Str) -> Text {
-  if name.is_empty() { return encode(storm, rules) }
-  "named/{codec.base64_url(name)}/{encode(storm, rules)}"
+// The editor could hold its manners, and the notebook would keep any name just as it is.
+spec fn can_be_shared(shared: Link) -> Bool {
+  shared.rules.size <= 5
+    and (shared.name.is_empty() or try_name.from_typed(shared.name) == shared.name)
 }
 
-// The name is empty if the link has none.
-pub fn decode_named(text: Str) -> (Storm, List<Rule>, Text)? {
-  (first, after) = text.cut('/')
-  if first != "named" {
-    return decode(text).map(((storm, rules)) => (storm, rules, Text("")))
-  }
+pub proof fn opens_as_it_was_shared(shared: Link, text: Str) {
+  require can_be_shared(shared) and text == encode(shared)
+  claim decode(text) == shared
 
-  (written, some(rest)) = (try after).cut('/') else return none
-  name = try decode_name(written)
-  (storm, rules) = try decode(rest)
-
-  // Without its number, the rest could have been cut.
-  if rest == encode(storm, rules) { (storm, rules, name) } else { none }
+  parts_of_a_link(shared)
+  if not shared.name.is_empty() { a_name_reads_back(shared.name) }
+  parts_read_back(shared, text.split('/').list()[front_parts(shared).size + 1..])
 }
 
-fn decode_name(written: Str) -> Text? {
-  bytes = try codec.from_base64_exact(written, codec.base64_url_safe)
-  name = try bytes.utf8()
-  if not name.is_empty() and try_name.from_typed(name) == name { Text(name) } else { none }
-}
-
-pub proof fn opens_as_it_was_shared(storm: Storm, rules: [Rule], text: Str) {
-  require rules.size <= 5 and text == encode(storm, rules)
-  claim decode(text) is some((chosen, listed)) and chosen == storm and listed == rules
-
-  parts_of_a_link(storm, rules)
-  parts_read_back(storm, rules, text.split('/').list()[1..])
-}
-
-pub proof fn is_refused_if_cut(storm: Storm, rules: [Rule], kept: Str, lost: Str) {
-  require rules.size <= 5 and kept + lost == encode(storm, rules) and not lost.is_empty()
+pub proof fn is_refused_if_cut(shared: Link, kept: Str, lost: Str) {
+  require shared.rules.size <= 5 and kept + lost == encode(shared) and not lost.is_empty()
   claim decode(kept) is none
 
-  parts_of_a_link(storm, rules)
+  parts_of_a_link(shared)
   parts_before_a_cut(kept.bytes, lost.bytes)
-  parts = kept.split('/').list()
-  if rules.size > 0 and parts.size == rules.size + 2 {
+  (parts, rules) = (kept.split('/').list(), shared.rules)
+  if rules.size > 0 and parts.size == front_parts(shared).size + rules.size + 2 {
     half_a_rule_is_refused(rules[rules.size - 1], parts[parts.size - 1], lost.bytes)
   }
 }
 
-// The older form is written out, since it has to stay as it is whatever becomes of `encode`.
-pub proof fn an_older_link_still_opens(storm: Storm, rules: [Rule], text: Str) {
-  require rules.size <= 5
-    and text
-      == storm.name
-        + rules.map(rule => "/{rule.feeling.name}-{rule.place.name}-{rule.action.name}").join("")
-  claim decode(text) is some((chosen, listed)) and chosen == storm and listed == rules
+// The first links had no number, and the next had no name. Their form is written out, since it has
+// to stay as it is whatever becomes of `encode`.
+pub proof fn older_links_still_open(shared: Link, text: Str) {
+  require shared.rules.size <= 5 and shared.name.is_empty()
+  require text
+    == shared.storm.name
+      + shared.rules
+        .map(rule => "/{rule.feeling.name}-{rule.place.name}-{rule.action.name}")
+        .join("")
+  claim decode(text) == shared
 
-  parts_of_the_rules(storm.name.bytes, rules)
-  parts_read_back(storm, rules, text.split('/').list())
+  // With its number, it's just what's shared today, and so it opens too.
+  claim "{shared.rules.size}/{text}" == encode(shared)
+
+  parts_of_the_rules(shared.storm.name.bytes, shared.rules)
+  parts_read_back(shared, text.split('/').list())
 }
 
 // A link that opens is a whole one, or else an older one that lacks just its number.
 pub proof fn nothing_else_opens(text: Str) {
-  claim if decode(text) is some((storm, rules)) {
-    rules.size <= 5
-      and (text == encode(storm, rules) or "{rules.size}/{text}" == encode(storm, rules))
+  claim if decode(text) is some(shared) {
+    can_be_shared(shared)
+      and (text == encode(shared)
+        or (shared.name.is_empty() and "{shared.rules.size}/{text}" == encode(shared)))
   }
 
-  (storm, rules) = decode(text) else return
+  shared = decode(text) else return
   parts = text.split('/').list()
-  start = parts.size - rules.size
-  prove every at, rule in rules { parts[start + at] == encode_rule(rule) }
-  parts_of_a_link(storm, rules)
-  if start == 2 {
-    same_parts(text.bytes, encode(storm, rules).bytes)
+  start = parts.size - shared.rules.size
+  prove every at, rule in shared.rules { parts[start + at] == encode_rule(rule) }
+  parts_of_a_link(shared)
+  if start == 1 {
+    parts_join("{shared.rules.size}".bytes, '/', text.bytes)
+    same_parts("{shared.rules.size}/{text}".bytes, encode(shared).bytes)
   } else {
-    parts_join("{rules.size}".bytes, '/', text.bytes)
-    same_parts("{rules.size}/{text}".bytes, encode(storm, rules).bytes)
+    same_parts(text.bytes, encode(shared).bytes)
   }
-}
-
-// A name that the notebook would keep as it is. The empty one stands for no name.
-spec fn is_name(name: Str) -> Bool { try_name.from_typed(name) == name }
-
-pub proof fn opens_with_its_name(storm: Storm, rules: [Rule], name: Str, text: Str) {
-  require rules.size <= 5 and is_name(name) and text == encode_named(storm, rules, name)
-  claim decode_named(text) is some((chosen, listed, called))
-    and chosen == storm
-    and listed == rules
-    and called == name
-
-  opens_as_it_was_shared(storm, rules, encode(storm, rules))
-  if name.is_empty() { return }
-  a_name_reads_back(name)
-  parts_of_a_named_link(codec.base64_url(name), encode(storm, rules), text)
-}
-
-pub proof fn is_refused_if_cut_with_a_name(
-  storm: Storm,
-  rules: [Rule],
-  name: Str,
-  kept: Str,
-  lost: Str,
-) {
-  require rules.size <= 5
-    and kept + lost == encode_named(storm, rules, name)
-    and not lost.is_empty()
-  claim decode_named(kept) is none
-
-  if name.is_empty() {
-    is_refused_if_cut(storm, rules, kept, lost)
-    return
-  }
-
-  if kept.cut('/') is (_, some(after)) and after.cut('/') is (_, some(rest)) {
-    a_cut_after_the_name(codec.base64_url(name), encode(storm, rules), kept, lost)
-    is_refused_if_cut(storm, rules, rest, lost)
-  }
-}
-
-// Links without a name are written and read just as they were before there were names.
-pub proof fn no_name_changes_nothing(storm: Storm, rules: [Rule], text: Str) {
-  claim encode_named(storm, rules, "") == encode(storm, rules)
-  claim if decode(text) is some((chosen, listed)) {
-    decode_named(text) is some((read_storm, read_rules, name))
-      and read_storm == chosen
-      and read_rules == listed
-      and name.is_empty()
-  }
-}
-
-pub proof fn nothing_else_opens_with_a_name(text: Str) {
-  claim if decode_named(text) is some((storm, rules, name)) {
-    if name.is_empty() {
-      decode(text) is some((chosen, listed)) and chosen == storm and listed == rules
-    } else {
-      rules.size <= 5 and is_name(name) and text == encode_named(storm, rules, name)
-    }
-  }
-}
-
-pub proof fn no_link_puts_a_line_break_in_a_name(text: Str) {
-  claim if decode_named(text) is some((_, _, name)) { not name.has('\n') and not name.has('\r') }
 }

@@ -6,8 +6,8 @@ import ./names
 import ./night { Night }
 
 fn play(address: Str) -> Night {
-  (storm, rules) = decode(address) else panic("a link that was once sent no longer opens")
-  Night(storm, rules)
+  shared = decode(address) else panic("a link that was once sent no longer opens")
+  Night(shared.storm, shared.rules)
 }
 
 // This is written out by hand, so that renaming a field or a case leaves a fingerprint as it is.
@@ -67,8 +67,8 @@ test "the words that links and saves are written in stay the same" {
 }
 
 test "a link reads back, unless it has too many manners" (storm: Storm, rules: List<Rule>) {
-  decoded = decode(encode(storm, rules))
-  if rules.size <= 5 { expect decoded == some((storm, rules)) } else { expect decoded is none }
+  decoded = decode(encode(Link { storm, rules }))
+  if rules.size <= 5 { expect decoded == Link { storm, rules } } else { expect decoded is none }
 }
 
 expect decode(each("", "drizzle", "turncoat/cozy-inside", "turncoat/cozy-inside-dance")) is none
@@ -92,26 +92,26 @@ test "a link that begins with its storm opens with no number" (storm: Storm, rul
     older.add("/{rule.feeling.name}-{rule.place.name}-{rule.action.name}")
   }
 
-  expect decode(older) == if rules.size <= 5 { some((storm, rules)) } else { none }
+  expect decode(older) == if rules.size <= 5 { some(Link { storm, rules }) } else { none }
   expect decode("{older}/") is none and decode("{older}-circle") is none
 }
 
 type Manners = List<Rule> where it.size <= 5
 
-test "a shared link that's cut anywhere is refused" (storm: Storm, rules: Manners) {
-  whole = encode(storm, rules)
+fn expect_whole_or_nothing(shared: Link) {
+  whole = encode(shared)
+  expect decode(whole) == shared
   for size in 0..whole.size { expect decode(whole.first_bytes(size)) is none }
 }
 
-test "the way that a name is written in a link stays the same" {
-  expect encode_named(:turncoat, [], "Zoë") == "named/Wm_Dqw/0/turncoat"
-  expect decode_named("named/Wm_Dqw/0/turncoat") == some((Storm.turncoat, [], "Zoë"))
+test "a shared link that's cut anywhere is refused" (storm: Storm, rules: Manners) {
+  expect_whole_or_nothing(Link { storm, rules })
 }
 
-fn expect_whole_or_nothing(storm: Storm, rules: List<Rule>, name: Text) {
-  whole = encode_named(storm, rules, name)
-  expect decode_named(whole) == some((storm, rules, name))
-  for size in 0..whole.size { expect decode_named(whole.first_bytes(size)) is none }
+test "the way that a name is written in a link stays the same" {
+  shared = Link { storm: :turncoat, rules: [], name: "Zoë" }
+  expect encode(shared) == "named/Wm_Dqw/0/turncoat"
+  expect decode("named/Wm_Dqw/0/turncoat") == shared
 }
 
 test "a link with any name reads back, unless it's cut" (
@@ -119,12 +119,14 @@ test "a link with any name reads back, unless it's cut" (
   rules: Manners,
   typed: Text,
 ) {
-  if try_name.from_typed(typed) is some(name) { expect_whole_or_nothing(storm, rules, name) }
+  if try_name.from_typed(typed) is some(name) {
+    expect_whole_or_nothing(Link { storm, rules, name })
+  }
 }
 
 test "a name can look like part of a link" {
   name = each("", "a/0/turncoat", "named/", "100% #1?", "%2F", "a\u{0}\t\u{2028}b", "🇳🇴".repeat(24))
-  expect_whole_or_nothing(:carousel, manners.starter, name)
+  expect_whole_or_nothing(Link { storm: :carousel, rules: manners.starter, name })
 }
 
 test "a link is refused if its name couldn't have been given, or its number is missing" {
@@ -138,12 +140,12 @@ test "a link is refused if its name couldn't have been given, or its number is m
     "a".repeat(25),
     "e" + "\u{308}".repeat(384),
   ] {
-    expect decode_named("named/{codec.base64_url(name)}/0/turncoat") is none
+    expect decode("named/{codec.base64_url(name)}/0/turncoat") is none
   }
 
   for rest in ["_w/0/turncoat", "YQ==/0/turncoat", "YR/0/turncoat", "YQ/turncoat", "0/turncoat"] {
-    expect decode_named("named/{rest}") is none
+    expect decode("named/{rest}") is none
   }
 
-  expect decode_named("named/YQ/named/YQ/0/turncoat") is none
+  expect decode("named/YQ/named/YQ/0/turncoat") is none
 }

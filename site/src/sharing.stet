@@ -7,7 +7,7 @@ import widgets/dialog
 import widgets/toasts
 import ./blizzard
 import ./draft
-import ./link
+import ./link { Link }
 import ./saved
 
 // The clipboard is behind a port, so that a test can have the browser refuse it.
@@ -42,7 +42,7 @@ pub view ShareButton() {
 
 fn copy_link() {
   name = saved.book.find(draft.rules)?.name else ""
-  fragment = link.encode_named(blizzard.storm, draft.rules, name)
+  fragment = link.encode(Link { storm: blizzard.storm, rules: draft.rules, name })
   address = "{window.origin}{window.location.pathname}#{fragment}"
   if await Copier.write(address) is :copied {
     toasts.show("Link copied. It plays the same night for anyone.", kind: :success)
@@ -57,7 +57,7 @@ task open_link {
   restart on router.fragment()
 
   if router.fragment().is_empty() { return }
-  if link.decode_named(router.fragment()) is some((storm, rules, name)) {
+  if link.decode(router.fragment()) is some(Link { storm, rules, name }) {
     blizzard.choose(storm)
     saved.name_at_dawn(rules, name)
     notice = if name.is_empty() {

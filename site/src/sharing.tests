@@ -4,8 +4,7 @@ import ./helpers {
   choose_storm, long_link, name_try, open_page, run_to_dawn, score_button, shown_name, text,
   try_all_four, try_numbers, try_scores, written,
 }
-import ./manners
-import ./storms { Storm }
+import ./link { Link }
 
 with test_tabs
 
@@ -361,7 +360,7 @@ test "any link's notice lasts five seconds from when its tab is first seen" {
   (address, notice) = each(
     ("/#1/carousel/cozy-inside-circle", "Shared manners loaded."),
     ("/#named/YQ/1/carousel/cozy-inside-circle", "Shared manners loaded: a"),
-    ("/#named/YQ/{link.encode(:carousel, manners.starter)}", "Shared manners loaded: a"),
+    ("/#named/YQ/2/carousel/{starter_in_a_link}", "Shared manners loaded: a"),
     ("/#1/carousel", damaged),
   )
 
@@ -388,7 +387,7 @@ test "any link's notice lasts five seconds from when its tab is first seen" {
 
 test "a link's manners are there with its notice, whatever other tabs saved before it was seen" {
   set_time_limit(2m)
-  tab = open_unseen("/#named/YQ/{link.encode(:carousel, manners.starter)}")
+  tab = open_unseen("/#named/YQ/2/carousel/{starter_in_a_link}")
   tab.store(:local, "huddle.draft", "[]", is_heard: each(true, false))
   tab.show()
   expect tab.is_visible("Shared manners loaded: a") and written(tab) == starter
@@ -447,7 +446,8 @@ test "whatever breaks an earlier tab saves in a name, it's shown and shared with
       tab.click("Rename try 1")
       expect tab.value(css("dialog input")) == shown
       tab.click("Cancel")
-      expect link.decode_named(share(tab).cut('#').1 else "") == some((Storm.turncoat, [], shown))
+      expect link.decode(share(tab).cut('#').1 else "")
+        == Link { storm: :turncoat, rules: [], name: shown }
     }
   }
 }

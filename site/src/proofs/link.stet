@@ -27,21 +27,30 @@ proof fn parts_of_the_rules(head: [u8], rules: [Rule]) {
   parts_join(head + tail(earlier), '/', encode_rule(last).bytes)
 }
 
-proof fn parts_of_a_link(storm: Storm, rules: [Rule]) {
-  require rules.size <= 5
-  claim encode(storm, rules).bytes.parts('/')
-    == ["{rules.size}".bytes, storm.name.bytes] + rules.map(rule => encode_rule(rule).bytes)
-
-  parts_of_the_rules("{rules.size}/{storm.name}".bytes, rules)
+// The parts that come before the number.
+spec fn front_parts(shared: Link) -> [[u8]] {
+  if shared.name.is_empty() { [] } else { ["named".bytes, codec.base64_url(shared.name).bytes] }
 }
 
-proof fn parts_read_back(storm: Storm, rules: [Rule], parts: [Str]) {
-  require rules.size <= 5 and parts.size == rules.size + 1 and parts[0] == storm.name
-  require every at, rule in rules { parts[at + 1] == encode_rule(rule) }
-  claim decode_parts(parts) is some((chosen, listed)) and chosen == storm and listed == rules
+proof fn parts_of_a_link(shared: Link) {
+  require shared.rules.size <= 5
+  claim encode(shared).bytes.parts('/')
+    == front_parts(shared)
+      + ["{shared.rules.size}".bytes, shared.storm.name.bytes]
+      + shared.rules.map(rule => encode_rule(rule).bytes)
 
-  prove every at in 1..parts.size { decode_rule(parts[at]) == rules[at - 1] } by {
-    a_rule_reads_back(rules[at - 1])
+  front = if shared.name.is_empty() { "" } else { "named/{codec.base64_url(shared.name)}/" }
+  parts_of_the_rules("{front}{shared.rules.size}/{shared.storm.name}".bytes, shared.rules)
+}
+
+proof fn parts_read_back(shared: Link, parts: [Str]) {
+  require shared.rules.size <= 5 and parts.size == shared.rules.size + 1
+  require parts[0] == shared.storm.name
+  require every at, rule in shared.rules { parts[at + 1] == encode_rule(rule) }
+  claim decode_from_storm(parts, shared.name) == shared
+
+  prove every at in 1..parts.size { decode_rule(parts[at]) == shared.rules[at - 1] } by {
+    a_rule_reads_back(shared.rules[at - 1])
   }
 }
 
@@ -63,23 +72,6 @@ proof fn same_parts(a: [u8], b: [u8]) {
 }
 
 proof fn a_name_reads_back(name: Str) {
-  require is_name(name) and not name.is_empty()
+  require try_name.from_typed(name) == name and not name.is_empty()
   claim decode_name(codec.base64_url(name)) == name
-  claim not codec.base64_url(name).has('/')
-}
-
-proof fn parts_of_a_named_link(written: Str, plain: Str, text: Str) {
-  require not written.has('/') and text == "named/{written}/{plain}"
-  claim text.cut('/') is (first, some(after))
-    and first == "named"
-    and after.cut('/') is (second, some(rest))
-    and second == written
-    and rest == plain
-}
-
-proof fn a_cut_after_the_name(written: Str, plain: Str, kept: Str, lost: Str) {
-  require not written.has('/') and kept + lost == "named/{written}/{plain}"
-  claim if kept.cut('/') is (first, some(after)) {
-    first == "named" and if after.cut('/') is (_, some(rest)) { rest + lost == plain }
-  }
 }
