@@ -1,5 +1,4 @@
 // The manners that the player is writing.
-import widgets/toasts
 import ./manners { Rule }
 import ./rulebook { Rulebook }
 import ./saved
@@ -39,11 +38,12 @@ fn after_edit() {
   saved.keep_draft(@rules)
 }
 
-pub fn borrow(others: [Rule], notice: Str) {
-  if others == @rules { return }
+// Returns false if the editor already had these manners, and then nothing changes.
+pub fn borrow(others: [Rule]) -> Bool {
+  if others == @rules { return false }
   @book = Rulebook(others)
   @is_borrowed = others != saved.last_draft
-  toasts.show(notice)
+  true
 }
 
 pub fn show_own() {

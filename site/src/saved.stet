@@ -16,25 +16,8 @@ pub live book = @notebook_slot.value.with_bests(@bests)
 
 pub fn keep_draft(rules: List<Rule>) { @draft_slot.set(rules) }
 
-// The name in the last link that opened, until its manners reach dawn. It isn't saved, so a reload
-// forgets it.
-var waiting: (List<Rule>, Text)? = none
-
-pub fn name_at_dawn(rules: List<Rule>, name: Text) {
-  @waiting = if name.is_empty() { none } else { (rules, name) }
-}
-
-// Writes down the nights that the player has taken to dawn.
-pub fn keep_nights(attempts: List<Best>) {
-  keep_scores(attempts)
-  (rules, name) = @waiting else return
-  if not attempts.any(attempt => attempt.rules == rules) { return }
-  @notebook_slot.change(it => it.offer_name(rules, name))
-  @waiting = none
-}
-
 // The bests are saved first, so that no tab sees a score that's above its best.
-fn keep_scores(attempts: List<Best>) {
+pub fn keep_scores(attempts: List<Best>) {
   bring_up_to_date()
   @records_slot.change(it => {
     for attempt in attempts { it.offer(attempt) }
@@ -65,6 +48,10 @@ pub fn set_name(rules: List<Rule>, typed: Text) -> Naming {
   @notebook_slot.change(it => it.set_name(rules, typed))
 }
 
+pub fn offer_name(rules: List<Rule>, name: Text) {
+  @notebook_slot.change(it => it.offer_name(rules, name))
+}
+
 // Reads the newest saves, and saves the try of any best that had none. This isn't done on hearing
 // of another tab's best, since that tab is about to save the try itself.
 fn bring_up_to_date() {
@@ -85,7 +72,8 @@ task catch_up {
 live unbacked = @book.above_its_best(@bests)
 
 // A score is only above its best if a save was lost or damaged, and then either may be wrong. So
-// that night is run again, which mends both.
+// that night is run again, which mends both. The player hasn't taken it to dawn, so it doesn't go
+// through dawn.stet, where it could give a link's name.
 task mend_bests {
   restart on @unbacked
 

@@ -6,6 +6,7 @@ import tab
 import widgets/dialog
 import widgets/toasts
 import ./blizzard
+import ./dawn
 import ./draft
 import ./link { Link }
 import ./saved
@@ -57,22 +58,25 @@ task open_link {
   restart on router.fragment()
 
   if router.fragment().is_empty() { return }
-  if link.decode(router.fragment()) is some(Link { storm, rules, name }) {
-    blizzard.choose(storm)
-    saved.name_at_dawn(rules, name)
-    notice = if name.is_empty() {
-      "Shared manners loaded."
-    } else {
-      "Shared manners loaded: {name}"
-    }
-
-    // Borrowing the manners that are already there says nothing, but their name is still news.
-    if rules == draft.rules and not name.is_empty() { toasts.show(notice) }
-    draft.borrow(rules, notice)
+  if link.decode(router.fragment()) is some(shared) {
+    load(shared)
   } else {
     toasts.show("That link is damaged, so nothing was loaded.", kind: :warning)
   }
 
   // Otherwise a reload would open the link again, over the player's edits.
   router.replace("/")
+}
+
+fn load(shared: Link) {
+  blizzard.choose(shared.storm)
+  dawn.hold_name(shared)
+  has_new_manners = draft.borrow(shared.rules)
+
+  // A name is news even if the editor already had its manners.
+  if not shared.name.is_empty() {
+    toasts.show("Shared manners loaded: {shared.name}")
+  } else if has_new_manners {
+    toasts.show("Shared manners loaded.")
+  }
 }

@@ -1,6 +1,8 @@
 import widgets/tabs
+import widgets/toasts
 import ./blizzard
 import ./draft
+import ./manners { Rule }
 import ./rating
 import ./saved
 import ./storms { Storm }
@@ -38,10 +40,12 @@ view BestScore() {
       <b>"{best.score}"</b>
       ". "
       if best.rules != draft.rules {
-        <button class="link" on.click={draft.borrow(best.rules, "Your best manners are back.")}>
-          "Use those manners"
-        </button>
+        <button class="link" on.click={bring_back(best.rules)}>"Use those manners"</button>
       }
     }
   </p>
+}
+
+fn bring_back(rules: [Rule]) {
+  if draft.borrow(rules) { toasts.show("Your best manners are back.") }
 }

@@ -2,7 +2,9 @@
 import icons { Icon }
 import worker
 import extra/data_table { Column, Query }
+import widgets/toasts
 import ./blizzard
+import ./dawn
 import ./draft
 import ./naming { NameButton, NameDialog }
 import ./notebook { Order, Try, most_pins, most_tries }
@@ -41,7 +43,7 @@ action try_all() {
     none
   }
 
-  saved.keep_nights(attempts else records.in_every_storm(rules))
+  dawn.arrive(attempts else records.in_every_storm(rules))
   tried = saved.book.find(rules) else panic("these manners were just recorded")
   Window.focus("try-{tried.number}")
   Window.scroll_into_view("try-{tried.number}")
@@ -204,7 +206,7 @@ view Score(one: Try, storm: Storm) {
 }
 
 fn watch(one: Try, storm: Storm) {
-  draft.borrow(one.rules, "Try {one.number}'s manners loaded.")
+  if draft.borrow(one.rules) { toasts.show("Try {one.number}'s manners loaded.") }
   blizzard.choose(storm)
   blizzard.run(one.rules)
   Window.focus("theater")
