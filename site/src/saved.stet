@@ -16,40 +16,47 @@ pub live book = @notebook_slot.value.with_bests(@bests)
 
 pub fn keep_draft(rules: List<Rule>) { @draft_slot.set(rules) }
 
-// The bests are saved first, so that no tab sees a score that's above its best.
 pub fn keep_scores(attempts: List<Best>) {
-  bring_up_to_date()
-  @records_slot.change(it => {
-    for attempt in attempts { it.offer(attempt) }
-  })
-
-  held = @bests
-  @notebook_slot.change(it => {
+  change_notebook(for_the_bests: attempts, (it, held) => {
     for attempt in attempts { it.record(attempt, held) }
   })
 }
 
 // Returns false if the notebook couldn't be saved.
 pub fn put_draft_in_notebook() -> Bool {
-  bring_up_to_date()
-  (own, held) = (@last_draft, @bests)
-  @notebook_slot.change(it => it.put(own, held))
+  own = @last_draft
+  change_notebook((it, held) => it.put(own, held))
   not @notebook_slot.has_failed
 }
 
 // Returns false if there are too many pins.
 pub fn set_pinned(number: Int, is_pinned: Bool) -> Bool {
-  bring_up_to_date()
-  @notebook_slot.change(it => it.set_pinned(number, is_pinned))
+  change_notebook((it, _) => it.set_pinned(number, is_pinned))
 }
 
 pub fn set_name(rules: List<Rule>, typed: Text) -> Naming {
-  bring_up_to_date()
-  @notebook_slot.change(it => it.set_name(rules, typed))
+  change_notebook((it, _) => it.set_name(rules, typed))
 }
 
 pub fn offer_name(rules: List<Rule>, name: Text) {
-  @notebook_slot.change(it => it.offer_name(rules, name))
+  change_notebook((it, _) => it.offer_name(rules, name))
+}
+
+// Every change to the notebook comes through here, and so starts from the newest saves. New scores
+// are offered to the bests first, so that no tab sees a score that's above its best.
+fn change_notebook<R: Owned>(
+  for_the_bests: List<Best> = [],
+  make_change: pure fn(edit Notebook, Records) -> R,
+) -> R {
+  bring_up_to_date()
+  if not for_the_bests.is_empty() {
+    @records_slot.change(it => {
+      for attempt in for_the_bests { it.offer(attempt) }
+    })
+  }
+
+  held = @bests
+  @notebook_slot.change(it => make_change(edit it, held))
 }
 
 // Reads the newest saves, and saves the try of any best that had none. This isn't done on hearing
