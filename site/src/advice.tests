@@ -1,17 +1,13 @@
-import ./link
+import ./helpers { night_of, starter_in_a_link }
 import ./manners { Rule }
 import ./storms { Storm }
 
-fn hint_for(address: Str) -> Hint {
-  shared = link.decode(address) else panic("the test's link is wrong")
-  hint(Night(shared.storm, shared.rules))
-}
+fn hint_for(address: Str) -> Hint { hint(night_of(address)) }
 
 expect hint_for("first_snow/chilled-anywhere-push_in") == :nobody_moved
 expect hint_for("first_snow/chilled-anywhere-walk_downwind") == :no_way_in
 
-expect hint_for("first_snow/chilled-anywhere-walk_downwind/too_warm-anywhere-make_room")
-  == :few_let_in
+expect hint_for("first_snow/{starter_in_a_link}") == :few_let_in
 
 expect hint_for("white_howl/chilled-anywhere-walk_downwind/cozy-anywhere-make_room") == :strung_out
 expect hint_for("first_snow/chilled-anywhere-push_in/cozy-anywhere-make_room") == :no_walkers

@@ -1,6 +1,5 @@
 import test_tabs { css }
-import ./helpers { choose_storm, long_link, open_page, run_to_dawn, text }
-import ./link
+import ./helpers { choose_storm, long_link, night_of, open_page, run_to_dawn, text }
 import ./manners
 
 with test_tabs
@@ -43,8 +42,7 @@ test "the chart and the chapters are the coldest bird's, and a chapter plays its
 test "the figures count the right turns" {
   set_time_limit(2m)
   address = "turncoat/chilled-anywhere-push_in/cozy-anywhere-make_room"
-  shared = link.decode(address) else panic("the test's link is wrong")
-  (tab, record) = (open_page("/#{address}"), Night(shared.storm, shared.rules))
+  (tab, record) = (open_page("/#{address}"), night_of(address))
   run_to_dawn(tab)
   var inside = 0, freezing = 0, welcomes = 0
   for frame in record.frames {

@@ -1,7 +1,8 @@
 import random
-import test_tabs { BrowserTab, becomes_true, wait }
+import test_tabs { BrowserTab, wait }
 import ./helpers {
-  long_link, open_page, run_to_dawn, score_button, text, try_numbers, try_scores, written,
+  long_link, open_page, run_to_dawn, score_button, starter_sentences, store, stored, text,
+  try_manners, try_numbers, try_scores, wait_out_notices, written,
 }
 
 with test_tabs
@@ -37,17 +38,17 @@ fn have(tab: BrowserTab, look: Look) {
 test "whatever the player looks at, and in whichever tab, their last edit is what's kept" {
   set_time_limit(5m)
   tabs = [open_page(), open_page()]
-  tabs[0].store(:local, "huddle.records", best)
-  var own = written(tabs[0]), kept = tabs[0].stored(:local, "huddle.draft"), dice = random.new(1)
+  store(tabs[0], :bests, best)
+  var own = written(tabs[0]), kept = stored(tabs[0], :own_manners), dice = random.new(1)
   for _ in 0..60 {
     tab = tabs[dice.below(2)]
     if dice.below(3) == 0 {
       make(tab, Edit.all[dice.below(Edit.all.size)])
-      (own, kept) = (written(tab), tab.stored(:local, "huddle.draft"))
+      (own, kept) = (written(tab), stored(tab, :own_manners))
     } else {
       look = Look.all[dice.below(Look.all.size)]
       have(tab, look)
-      expect tab.stored(:local, "huddle.draft") == kept
+      expect stored(tab, :own_manners) == kept
       if look is :undo | :reload { expect written(tab) == own }
     }
 
@@ -64,7 +65,7 @@ test "an edit to borrowed manners moves the player's own to the notebook, run or
   expect try_numbers(tab).is_empty()
   for manner in [3, 2] { tab.click("Remove manner {manner}") }
   expect try_numbers(tab) == [1] and try_scores(tab, 1) == "– – – –"
-  expect text(tab, "#try-1 li") == "When chilled or colder, anywhere: walk downwind"
+  expect try_manners(tab, 1) == [starter_sentences[0]]
   tab.click(score_button(1, "First Snow"))
   tab.click("Skip to dawn")
   expect text(tab, ".score b, #story h2") == "52 | The long night of Mabel Snowfoot"
@@ -83,7 +84,7 @@ test "if the notebook can't be saved, an edit to borrowed manners leaves the pla
   tab.click("Remove manner 2")
   tab.reload()
   expect written(tab) == ["freezing on_edge walk_downwind"]
-  expect text(tab, ".tries li") == "When chilled or colder, anywhere: walk downwind"
+  expect text(tab, ".tries li") == starter_sentences[0]
 }
 
 test "a best or a try says that it has loaded its manners, unless they were already there" {
@@ -96,7 +97,7 @@ test "a best or a try says that it has loaded its manners, unless they were alre
   tab.click("Undo")
   tab.press_in(score_button(1, "Turncoat"), "enter")
   expect tab.is_visible("Try 1's manners loaded.")
-  expect becomes_true(30s, () => text(tab, ".toast") == "")
+  wait_out_notices(tab)
   tab.click(score_button(1, "White Howl"))
   expect text(tab, ".toast") == ""
   tab.click("Skip to dawn")

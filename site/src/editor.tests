@@ -1,11 +1,8 @@
 import test_tabs { css, wait }
-import ./helpers { open_page, run_to_dawn, text, written }
+import ./helpers { open_page, run_to_dawn, starter, store, text, written }
 import ./night { Night }
 
 with test_tabs
-
-const walk = "chilled anywhere walk_downwind"
-const share = "too_warm anywhere make_room"
 
 expect [0, 539, 540, 54_000].map(share_of_turns)
   == ["never used", "rarely used", "1% of turns", "100% of turns"]
@@ -17,9 +14,9 @@ test "manners can be added, rewritten and removed" {
   tab.type("Manner 3: feeling", "cozy or warmer")
   tab.type("Manner 3: place", "in the wind")
   tab.type("Manner 3: action", "circle the huddle")
-  expect written(tab) == [walk, share, "cozy in_wind circle"]
+  expect written(tab) == starter + ["cozy in_wind circle"]
   tab.click("Remove manner 2")
-  expect written(tab) == [walk, "cozy in_wind circle"]
+  expect written(tab) == [starter[0], "cozy in_wind circle"]
 }
 
 test "the list holds from no manners to five" {
@@ -42,7 +39,7 @@ test "a manner that can never be reached says so, until it's moved up" {
   tab.press("up")
   tab.press("space")
   wait(500ms)
-  expect written(tab) == ["freezing anywhere make_room", walk]
+  expect written(tab) == ["freezing anywhere make_room", starter[0]]
   expect text(tab, ".usage .warning") == ""
 }
 
@@ -51,7 +48,7 @@ test "another tab can remove the manner that's being dragged" {
   tab = open_page()
   tab.press_in(css(".rules li:nth-of-type(2) > button"), "space")
   tab.press("up")
-  tab.store(:local, "huddle.draft", `[{"feeling":"cozy","place":"inside","action":"circle"}]`)
+  store(tab, :own_manners, `[{"feeling":"cozy","place":"inside","action":"circle"}]`)
   tab.press("space")
   wait(500ms)
   expect written(tab) == ["cozy inside circle"]

@@ -1,29 +1,20 @@
 import test_tabs { BrowserTab, css, open_blank_tab, becomes_true }
+import ./link
 import ./manners { Action, Feeling, Place, Rule }
+import ./night { Night }
 
-// A low frame rate keeps the waits cheap.
-pub fn open_page(address: Str = "/", browser: Str = "player") -> BrowserTab {
-  tab = open_blank_tab(browser: browser)
-  tab.set_frame_rate(4)
-  tab.visit(address)
-  tab
-}
+// The starting manners: as `written` reads them, as the notebook lists them, and in a link.
+pub const starter: List<Text> = ["chilled anywhere walk_downwind", "too_warm anywhere make_room"]
 
-pub fn text(tab: BrowserTab, selector: Str) -> Text { tab.texts(css(selector)).join(" | ") }
+pub const starter_sentences: List<Text> = [
+  "When chilled or colder, anywhere: walk downwind",
+  "When too warm, anywhere: make room",
+]
 
-pub fn run_to_dawn(tab: BrowserTab) {
-  tab.click("Run the blizzard")
-  tab.click("Skip to dawn")
-}
+pub const starter_in_a_link = "chilled-anywhere-walk_downwind/too_warm-anywhere-make_room"
 
-pub fn choose_storm(tab: BrowserTab, title: Str) { tab.click(css("[role=tab] span", text: title)) }
-
-// Reads each manner back from its three fields.
-pub fn written(tab: BrowserTab) -> List<Text> {
-  List.filled_by(tab.count(css(".rule")), at => {
-    ["feeling", "place", "action"].map(part => tab.value("Manner {at + 1}: {part}")).join(" ")
-  })
-}
+pub const long_link =
+  "/#3/turncoat/freezing-on_edge-walk_downwind/cozy-inside-make_room/anything-anywhere-push_in"
 
 // A different list of one manner for each number below 240.
 pub fn nth_list(number: Int) -> List<Rule> {
@@ -31,17 +22,57 @@ pub fn nth_list(number: Int) -> List<Rule> {
   [Rule { feeling, place, action: Action.all[number / 40] }]
 }
 
-// Reads a try's four scores and its Worst back from the page.
-pub fn try_scores(tab: BrowserTab, number: Int) -> Text {
-  tab.texts(css("#try-{number} :is(.result, .worst) b")).join(" ")
+// The night that a link plays, given what follows its #.
+pub fn night_of(fragment: Str) -> Night {
+  shared = link.decode(fragment) else panic("the link doesn't open")
+  Night(shared.storm, shared.rules)
 }
 
-pub fn try_numbers(tab: BrowserTab) -> List<Int> {
-  tab.texts(css(".tries .try-name")).filter_map(name => name.strip_prefix("Try ")?.to_int())
+// Opening a tab
+
+// A low frame rate keeps the waits cheap.
+pub fn blank_tab(browser: Str = "player") -> BrowserTab {
+  tab = open_blank_tab(browser: browser)
+  tab.set_frame_rate(4)
+  tab
 }
 
-pub const long_link =
-  "/#3/turncoat/freezing-on_edge-walk_downwind/cozy-inside-make_room/anything-anywhere-push_in"
+// A hidden tab is one that a middle click opens.
+pub fn open_page(
+  address: Str = "/",
+  browser: Str = "player",
+  is_hidden: Bool = false,
+) -> BrowserTab {
+  tab = blank_tab(browser)
+  if is_hidden { tab.hide() }
+  tab.visit(address)
+  tab
+}
+
+// What the browser keeps
+
+// The keys are written out, and not taken from saved.stet, since players' saves are under them.
+pub table Save | storage_key: Str {
+  own_manners  | "huddle.draft"
+  bests        | "huddle.records"
+  notebook     | "huddle.notebook"
+}
+
+pub fn stored(tab: BrowserTab, save: Save) -> Text? { tab.stored(:local, save.storage_key) }
+
+// Saves as another tab would.
+pub fn store(tab: BrowserTab, save: Save, contents: Str?, is_heard: Bool = true) {
+  tab.store(:local, save.storage_key, contents, is_heard: is_heard)
+}
+
+// What the player does
+
+pub fn choose_storm(tab: BrowserTab, title: Str) { tab.click(css("[role=tab] span", text: title)) }
+
+pub fn run_to_dawn(tab: BrowserTab) {
+  tab.click("Run the blizzard")
+  tab.click("Skip to dawn")
+}
 
 pub fn try_all_four(tab: BrowserTab) {
   tab.click("Try all four storms")
@@ -56,6 +87,52 @@ pub fn name_try(tab: BrowserTab, number: Int, name: Str) {
   tab.click(css("#try-{number} .pencil"))
   tab.type(css("dialog input"), name)
   tab.click("Save")
+}
+
+// Returns the link that was copied, as an address to visit.
+pub fn share(tab: BrowserTab) -> Text {
+  tab.press_in("Share these manners", "enter")
+  copied_link(tab)
+}
+
+pub fn copied_link(tab: BrowserTab) -> Text {
+  address = tab.copied() else panic("nothing was copied")
+  "/#{address.cut_text("/#").1 else panic("the link has no #")}"
+}
+
+pub fn wait_out_notices(tab: BrowserTab) {
+  expect becomes_true(30s, () => tab.count(css(".toast")) == 0)
+}
+
+// What the page shows
+
+pub const damaged = "That link is damaged, so nothing was loaded."
+
+pub fn text(tab: BrowserTab, selector: Str) -> Text { tab.texts(css(selector)).join(" | ") }
+
+// The time and the storm, and at dawn the score and whose story is told.
+pub fn on_show(tab: BrowserTab) -> Text {
+  text(tab, ".clock, .score b, [role=tab][aria-selected=true], #story h2")
+}
+
+// Reads each manner back from its three fields.
+pub fn written(tab: BrowserTab) -> List<Text> {
+  List.filled_by(tab.count(css(".rule")), at => {
+    ["feeling", "place", "action"].map(part => tab.value("Manner {at + 1}: {part}")).join(" ")
+  })
+}
+
+pub fn try_numbers(tab: BrowserTab) -> List<Int> {
+  tab.texts(css(".tries .try-name")).filter_map(name => name.strip_prefix("Try ")?.to_int())
+}
+
+pub fn try_manners(tab: BrowserTab, number: Int) -> List<Text> {
+  tab.texts(css("#try-{number} li"))
+}
+
+// Reads a try's four scores and its Worst back from the page.
+pub fn try_scores(tab: BrowserTab, number: Int) -> Text {
+  tab.texts(css("#try-{number} :is(.result, .worst) b")).join(" ")
 }
 
 pub fn shown_name(tab: BrowserTab, number: Int) -> Text? {

@@ -2,13 +2,9 @@
 // change fails here, it changes the night behind every link that has been sent, and the stars of
 // every score that has been saved.
 import ./colony { Entry }
+import ./helpers { night_of }
 import ./names
 import ./night { Night }
-
-fn play(address: Str) -> Night {
-  shared = decode(address) else panic("a link that was once sent no longer opens")
-  Night(shared.storm, shared.rules)
-}
 
 // This is written out by hand, so that renaming a field or a case leaves a fingerprint as it is.
 fn numbers(entry: Entry) -> List<Int> {
@@ -35,7 +31,7 @@ fn fingerprint(record: Night) -> Int {
 }
 
 fn outcome(address: Str) -> Text {
-  record = play(address)
+  record = night_of(address)
   "{record.score()} {names.full(record.coldest)} {fingerprint(record)}"
 }
 

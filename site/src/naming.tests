@@ -1,6 +1,7 @@
 import test_tabs { css }
 import ./helpers {
-  name_try, open_page, run_to_dawn, shown_name, text, try_all_four, try_numbers, try_scores,
+  Save, name_try, open_page, run_to_dawn, shown_name, store, text, try_all_four, try_numbers,
+  try_scores,
 }
 
 with test_tabs
@@ -96,8 +97,8 @@ test "a name doesn't land on other manners that have taken its try's number mean
   tab.click("Name try 1")
   tab.type(css("dialog input"), "Mine")
   other = `{"number":1,"rules":[],"scores":[null,null,null,null],"is_pinned":false}`
-  tab.store(:local, "huddle.records", none, is_heard: false)
-  tab.store(:local, "huddle.notebook", `{"next_number":2,"tries":[` + other + "]}", is_heard: false)
+  store(tab, :bests, none, is_heard: false)
+  store(tab, :notebook, `{"next_number":2,"tries":[` + other + "]}", is_heard: false)
   tab.click("Save")
   expect text(tab, "dialog [role=alert]") == "Try 1 is no longer in the notebook."
   tab.click("Cancel")

@@ -1,7 +1,7 @@
 import test_tabs { BrowserTab, css, wait }
 import ./helpers {
-  choose_storm, long_link, open_page, run_to_dawn, text, try_all_four, try_numbers, try_scores,
-  written,
+  Save, choose_storm, long_link, open_page, run_to_dawn, starter, store, stored, text, try_all_four,
+  try_numbers, try_scores, written,
 }
 
 with test_tabs
@@ -9,18 +9,18 @@ with test_tabs
 test "a best score outlasts a worse run and a reload, and its manners can be brought back" {
   set_time_limit(2m)
   tab = open_page()
-  starter = written(tab)
+  expect written(tab) == starter
   run_to_dawn(tab)
   expect not tab.is_visible("Use those manners")
   tab.click("Remove manner 1")
   run_to_dawn(tab)
   tab.reload()
-  expect written(tab) == ["too_warm anywhere make_room"]
+  expect written(tab) == [starter[1]]
   expect text(tab, ".best b") == "57" and tab.count(css(".storms .won")) == 1
   tab.click("Use those manners")
   expect written(tab) == starter
   tab.click("Undo")
-  expect written(tab) == ["too_warm anywhere make_room"]
+  expect written(tab) == [starter[1]]
   tab.click("Use those manners")
   tab.click("Add a manner")
   wait(500ms)
@@ -34,14 +34,14 @@ test "an edit in one tab doesn't erase what was written in another" {
   first.type("Manner 3: action", "circle the huddle")
   second.click("Remove manner 1")
   first.reload()
-  expect written(first) == ["too_warm anywhere make_room", "anything anywhere circle"]
+  expect written(first) == [starter[1], "anything anywhere circle"]
 }
 
 test "a tab that slept through another's edit catches up when it's shown" {
   set_time_limit(2m)
   tab = open_page()
   tab.hide()
-  tab.store(:local, "huddle.draft", "[]", is_heard: false)
+  store(tab, :own_manners, "[]", is_heard: false)
   tab.show()
   tab.click("Add a manner")
   expect written(tab) == ["anything anywhere stand_still"]
@@ -53,7 +53,7 @@ test "a friend's manners stay on show while the player edits their own in anothe
   own.click("Remove manner 1")
   expect written(friends) == ["cozy inside circle"]
   friends.click("Undo")
-  expect written(friends) == ["too_warm anywhere make_room"] and written(own) == written(friends)
+  expect written(friends) == [starter[1]] and written(own) == written(friends)
 }
 
 test "edits that can't be saved stay in the editor, and the player is told" {
@@ -63,7 +63,7 @@ test "edits that can't be saved stay in the editor, and the player is told" {
   tab.click("Remove manner 1")
   tab.hide()
   tab.show()
-  expect written(tab) == ["too_warm anywhere make_room"]
+  expect written(tab) == [starter[1]]
   expect tab.is_visible("Your changes couldn't be saved on this device.")
 }
 
@@ -78,8 +78,8 @@ test "a night that's left before dawn sets no record" {
 test "saved text that can't be read is passed over" {
   set_time_limit(2m)
   tab = open_page()
-  tab.store(:local, "huddle.draft", `[{"feeling":"peckish"}]`)
-  tab.store(:local, "huddle.records", "krill")
+  store(tab, :own_manners, `[{"feeling":"peckish"}]`)
+  store(tab, :bests, "krill")
   tab.reload()
   expect written(tab).size == 2 and tab.count(css(".storms .won")) == 0
 }
@@ -88,11 +88,11 @@ test "a best that the first version saved keeps its stars, and its manners earn 
   set_time_limit(2m)
   tab = open_page()
   walk = `{"feeling":"chilled","place":"anywhere","action":"walk_downwind"}`
-  share = `{"feeling":"cozy","place":"anywhere","action":"make_room"}`
-  tab.store(
-    :local,
-    "huddle.records",
-    `{"bests":[{"storm":"turncoat","score":62,"rules":` + "[{walk},{share}]" + `}]}`,
+  room = `{"feeling":"cozy","place":"anywhere","action":"make_room"}`
+  store(
+    tab,
+    :bests,
+    `{"bests":[{"storm":"turncoat","score":62,"rules":` + "[{walk},{room}]" + `}]}`,
   )
   tab.reload()
   choose_storm(tab, "Turncoat")
@@ -105,17 +105,17 @@ test "a best that the first version saved keeps its stars, and its manners earn 
 
 // Three bests from before there was a notebook, which aren't saved in the order of the storms.
 fn store_old_bests(tab: BrowserTab) {
-  starter = `[{"feeling":"chilled","place":"anywhere","action":"walk_downwind"},`
+  starting = `[{"feeling":"chilled","place":"anywhere","action":"walk_downwind"},`
     + `{"feeling":"too_warm","place":"anywhere","action":"make_room"}]`
   linked = `[{"feeling":"freezing","place":"on_edge","action":"walk_downwind"},`
     + `{"feeling":"cozy","place":"inside","action":"make_room"},`
     + `{"feeling":"anything","place":"anywhere","action":"push_in"}]`
   entries: List<Text> = [
     `{"storm":"carousel","score":63,"rules":` + linked + "}",
-    `{"storm":"first_snow","score":57,"rules":` + starter + "}",
+    `{"storm":"first_snow","score":57,"rules":` + starting + "}",
     `{"storm":"turncoat","score":73,"rules":` + linked + "}",
   ]
-  tab.store(:local, "huddle.records", `{"bests":[` + entries.join(",") + "]}")
+  store(tab, :bests, `{"bests":[` + entries.join(",") + "]}")
 }
 
 test "older bests become the first tries, and two tabs add to the same notebook" {
@@ -144,9 +144,7 @@ test "a tab that missed another's tries and bests doesn't erase them" {
   set_time_limit(2m)
   (tab, other) = (open_page(), open_page(long_link, browser: "other"))
   run_to_dawn(other)
-  for key in ["huddle.records", "huddle.notebook"] {
-    tab.store(:local, key, other.stored(:local, key), is_heard: false)
-  }
+  for save in [Save.bests, Save.notebook] { store(tab, save, stored(other, save), is_heard: false) }
 
   run_to_dawn(tab)
   expect [1, 2].map(number => try_scores(tab, number)) == ["– 73 – –", "57 – – –"]
@@ -157,16 +155,16 @@ test "a notebook that can't be read starts again from the bests, and costs nothi
   tab = open_page()
   tab.click("Remove manner 2")
   store_old_bests(tab)
-  before = tab.stored(:local, "huddle.records")
+  before = stored(tab, :bests)
   empty = `{"number":7,"rules":[],"scores":[null,null,null,null],"is_pinned":false}`
   twice = `{"next_number":9,"tries":[` + "{empty},{empty.replace("7", "8")}]}"
-  for damaged in ["krill", twice] {
-    tab.store(:local, "huddle.notebook", damaged)
+  for unreadable in ["krill", twice] {
+    store(tab, :notebook, unreadable)
     expect try_numbers(tab) == [2, 1]
     tab.reload()
     expect [1, 2].map(number => try_scores(tab, number)) == ["57 – – –", "– 73 63 –"]
-    expect tab.stored(:local, "huddle.records") == before
-    expect written(tab) == ["chilled anywhere walk_downwind"]
+    expect stored(tab, :bests) == before
+    expect written(tab) == [starter[0]]
   }
 }
 
@@ -176,7 +174,7 @@ test "if the bests are lost, the notebook's highest nights earn them again" {
   run_to_dawn(tab)
   tab.type("Manner 2: feeling", "cozy or warmer")
   try_all_four(tab)
-  tab.store(:local, "huddle.records", "krill", is_heard: false)
+  store(tab, :bests, "krill", is_heard: false)
   tab.reload()
   expect text(tab, ".best b") == "75" and tab.count(css(".storms .won")) == 6
   expect [1, 2].map(number => try_scores(tab, number)) == ["57 – – –", "75 62 34 25 25"]
@@ -186,7 +184,7 @@ test "a saved score that's above its best isn't believed" {
   set_time_limit(2m)
   tab = open_page()
   run_to_dawn(tab)
-  tab.store(:local, "huddle.notebook", tab.stored(:local, "huddle.notebook")?.replace("57", "99"))
+  store(tab, :notebook, stored(tab, :notebook)?.replace("57", "99"))
   expect try_scores(tab, 1) == "57 – – –" and text(tab, ".best b") == "57"
 }
 

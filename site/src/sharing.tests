@@ -1,21 +1,14 @@
 import json
-import test_tabs { BrowserTab, becomes_true, css, open_blank_tab, wait }
+import test_tabs { BrowserTab, css, wait }
 import ./helpers {
-  choose_storm, long_link, name_try, open_page, run_to_dawn, score_button, shown_name, text,
-  try_all_four, try_numbers, try_scores, written,
+  blank_tab, choose_storm, copied_link, damaged, long_link, name_try, on_show, open_page,
+  run_to_dawn, score_button, share, shown_name, starter, starter_in_a_link, starter_sentences,
+  store, stored, text, try_all_four, try_manners, try_numbers, try_scores, wait_out_notices,
+  written,
 }
 import ./link { Link }
 
 with test_tabs
-
-const damaged = "That link is damaged, so nothing was loaded."
-const starter: List<Text> = ["chilled anywhere walk_downwind", "too_warm anywhere make_room"]
-
-// What follows the # in the link that was last copied.
-fn copied_link(tab: BrowserTab) -> Text {
-  address = tab.copied() else panic("nothing was copied")
-  address.cut('#').1 else panic("the link has no #")
-}
 
 test "the copied link has the storm and the manners" {
   set_time_limit(2m)
@@ -23,14 +16,14 @@ test "the copied link has the storm and the manners" {
   choose_storm(tab, "Carousel")
   tab.click("Remove manner 1")
   tab.click("Share these manners")
-  expect (tab.copied() else "").ends_with("/#1/carousel/too_warm-anywhere-make_room")
+  expect copied_link(tab) == "/#1/carousel/too_warm-anywhere-make_room"
 }
 
 test "a link is opened once, so a reload keeps later edits" {
   set_time_limit(2m)
   tab = open_page("/#white_howl/cozy-inside-circle")
   expect written(tab) == ["cozy inside circle"]
-  expect text(tab, "[role=tab][aria-selected=true]") == "White Howl"
+  expect on_show(tab) == "18:00 | White Howl"
   tab.type("Manner 1: place", "on the edge")
   tab.reload()
   expect written(tab) == ["cozy on_edge circle"]
@@ -44,7 +37,7 @@ test "looking at a friend's link doesn't cost the player their own manners" {
   wait(11s)
   expect written(tab) == ["cozy inside circle"]
   tab.close()
-  expect written(open_page()) == ["too_warm anywhere make_room"]
+  expect written(open_page()) == [starter[1]]
 }
 
 test "Undo brings back the player's own manners, however long after and however many links" {
@@ -59,7 +52,7 @@ test "Undo brings back the player's own manners, however long after and however 
   expect text(tab, ".borrowed")
     == "These are borrowed. Editing them moves your own to the notebook. Undo"
   tab.click("Undo")
-  expect written(tab) == ["too_warm anywhere make_room"] and text(tab, ".borrowed") == ""
+  expect written(tab) == [starter[1]] and text(tab, ".borrowed") == ""
 }
 
 test "a link that was cut short changes nothing, and says so" {
@@ -84,18 +77,9 @@ test "a shared link that loses its last manner on the way is refused" {
   sender = open_page()
   write_three_for_turncoat(sender)
   sender.click("Share these manners")
-  friend = open_page("/#{copied_link(sender).cut_last('/').0}", browser: "friend")
+  friend = open_page(copied_link(sender).cut_last('/').0, browser: "friend")
   expect written(friend) == starter
   expect friend.is_visible(damaged)
-}
-
-fn on_show(tab: BrowserTab) -> Text {
-  text(tab, ".score b, [role=tab][aria-selected=true], #story h2")
-}
-
-fn outcome(tab: BrowserTab) -> Text {
-  run_to_dawn(tab)
-  on_show(tab)
 }
 
 test "a whole link gives a friend the sender's storm, manners and score" {
@@ -104,17 +88,19 @@ test "a whole link gives a friend the sender's storm, manners and score" {
   write_three_for_turncoat(sender)
   sender.click("Share these manners")
   expect copied_link(sender)
-    == "3/turncoat/freezing-on_edge-walk_downwind/cozy-inside-make_room/anything-anywhere-push_in"
-  friend = open_page("/#{copied_link(sender)}", browser: "friend")
+    == "/#3/turncoat/freezing-on_edge-walk_downwind/cozy-inside-make_room/anything-anywhere-push_in"
+  friend = open_page(copied_link(sender), browser: "friend")
   expect friend.is_visible("Shared manners loaded.") and written(friend) == written(sender)
-  expect outcome(friend) == "73 | Turncoat | The long night of Tobin Floe"
+  run_to_dawn(friend)
+  expect on_show(friend) == "06:00 | 73 | Turncoat | The long night of Tobin Floe"
 }
 
 test "a link whose number is wrong gets the warning, and changes nothing else" {
   set_time_limit(2m)
   tab = open_page()
-  before = outcome(tab)
-  expect before == "57 | First Snow | The long night of Una Waddles"
+  run_to_dawn(tab)
+  before = on_show(tab)
+  expect before == "06:00 | 57 | First Snow | The long night of Una Waddles"
   refused: List<Text> = [
     "3/turncoat/freezing-on_edge-walk_downwind/cozy-inside-make_room",
     "3/turncoat",
@@ -131,10 +117,11 @@ test "a link whose number is wrong gets the warning, and changes nothing else" {
     expect on_show(tab) == before
 
     // The next link has to bring a warning of its own.
-    expect becomes_true(30s, () => not tab.is_visible(damaged))
+    wait_out_notices(tab)
   }
 
-  expect outcome(tab) == before
+  run_to_dawn(tab)
+  expect on_show(tab) == before
 }
 
 test "a link with no manners opens with none" {
@@ -143,19 +130,20 @@ test "a link with no manners opens with none" {
   choose_storm(sender, "Turncoat")
   for _ in 0..2 { sender.click("Remove manner 1") }
   sender.click("Share these manners")
-  expect copied_link(sender) == "0/turncoat"
+  expect copied_link(sender) == "/#0/turncoat"
   friend = open_page("/#0/turncoat", browser: "friend")
   expect written(friend).is_empty()
-  expect outcome(friend) == "6 | Turncoat | The long night of Milo Pebble"
+  run_to_dawn(friend)
+  expect on_show(friend) == "06:00 | 6 | Turncoat | The long night of Milo Pebble"
 }
 
 test "an older link still opens, and gains its number when it's shared again" {
   set_time_limit(2m)
   tab = open_page("/#turncoat/freezing-on_edge-walk_downwind/cozy-inside-make_room")
   expect written(tab) == ["freezing on_edge walk_downwind", "cozy inside make_room"]
-  expect outcome(tab) == "32 | Turncoat | The long night of Ingrid Floe"
-  tab.press_in("Share these manners", "enter")
-  expect copied_link(tab) == "2/turncoat/freezing-on_edge-walk_downwind/cozy-inside-make_room"
+  run_to_dawn(tab)
+  expect on_show(tab) == "06:00 | 32 | Turncoat | The long night of Ingrid Floe"
+  expect share(tab) == "/#2/turncoat/freezing-on_edge-walk_downwind/cozy-inside-make_room"
 }
 
 // link.tests pins the same nights, but runs as native code.
@@ -194,11 +182,6 @@ test "a damaged link leaves borrowed manners on show, and doesn't call them the 
   expect tab.is_visible(damaged) and written(tab) == ["cozy inside circle"]
 }
 
-fn share(tab: BrowserTab) -> Text {
-  tab.press_in("Share these manners", "enter")
-  "/#{copied_link(tab)}"
-}
-
 test "a friend reads a try's name, and their own try takes it at dawn" {
   set_time_limit(2m)
   sender = open_page()
@@ -209,7 +192,8 @@ test "a friend reads a try's name, and their own try takes it at dawn" {
   expect friend.is_visible("Shared manners loaded: Slow shuffle")
     and friend.count(css(".toast")) == 1
   expect try_numbers(friend).is_empty()
-  expect outcome(friend) == "21 | Turncoat | The long night of Juno Sleet"
+  run_to_dawn(friend)
+  expect on_show(friend) == "06:00 | 21 | Turncoat | The long night of Juno Sleet"
   expect shown_name(friend, 1) == "Slow shuffle" and try_scores(friend, 1) == "– 21 – –"
 }
 
@@ -233,10 +217,10 @@ test "a link's name replaces no other, stays with its manners, and leaves the li
 
   third = open_page(address, browser: "third")
   third.click("Remove manner 3")
-  expect outcome(third) == "32 | Turncoat | The long night of Ingrid Floe"
+  run_to_dawn(third)
+  expect on_show(third) == "06:00 | 32 | Turncoat | The long night of Ingrid Floe"
   expect try_numbers(third) == [2, 1] and text(third, ".given-name") == ""
-  expect text(third, "#try-1 li")
-    == "When chilled or colder, anywhere: walk downwind | When too warm, anywhere: make room"
+  expect try_manners(third, 1) == starter_sentences
   expect try_scores(third, 2) == "– 32 – –"
   expect share(third) == "/#2/turncoat/freezing-on_edge-walk_downwind/cozy-inside-make_room"
 
@@ -288,16 +272,11 @@ test "a link doesn't name a try before dawn, or replace a name that another tab 
   set_time_limit(2m)
   tab = open_page(long_link)
   run_to_dawn(tab)
-  before = tab.stored(:local, "huddle.notebook") else panic("a night was saved")
+  before = stored(tab, :notebook) else panic("a night was saved")
   tab.visit(ring_link)
   tab.click("Run the blizzard")
-  expect tab.stored(:local, "huddle.notebook") == before
-  tab.store(
-    :local,
-    "huddle.notebook",
-    before.replace(`"name":""`, `"name":"Mine"`),
-    is_heard: false,
-  )
+  expect stored(tab, :notebook) == before
+  store(tab, :notebook, before.replace(`"name":""`, `"name":"Mine"`), is_heard: false)
   tab.click("Skip to dawn")
   expect shown_name(tab, 1) == "Mine"
 }
@@ -318,31 +297,20 @@ test "a name of any kind comes through a link, and its notice fits a phone" {
   }
 }
 
-// As a middle click does, this opens a link in a tab that isn't on show.
-fn open_unseen(address: Str) -> BrowserTab {
-  tab = open_blank_tab(browser: "player")
-  tab.set_frame_rate(4)
-  tab.hide()
-  tab.visit(address)
-  tab
-}
-
 test "a damaged link in a background tab gives its warning when the tab is seen" {
   set_time_limit(2m)
-  tab = open_unseen("/#3/turncoat/freezing-on_edge-walk_down")
+  tab = open_page("/#3/turncoat/freezing-on_edge-walk_down", is_hidden: true)
   wait(15s)
   tab.show()
   expect tab.is_visible(damaged)
   wait(3s)
   expect tab.is_visible(damaged) and written(tab) == starter
-  expect text(tab, "[role=tab][aria-selected=true]") == "First Snow"
+  expect on_show(tab) == "18:00 | First Snow"
 }
 
 test "a named link in a background tab says its name once, and gives it at dawn" {
   set_time_limit(2m)
-  tab = open_unseen(
-    "/#named/U2xvdyBzaHVmZmxl/2/turncoat/chilled-anywhere-walk_downwind/too_warm-anywhere-make_room"
-  )
+  tab = open_page("/#named/U2xvdyBzaHVmZmxl/2/turncoat/{starter_in_a_link}", is_hidden: true)
   wait(15s)
   tab.show()
   wait(3s)
@@ -367,7 +335,7 @@ test "any link's notice lasts five seconds from when its tab is first seen" {
   // A browser may put a background tab away, and load its address again when it's wanted.
   (was_open, time_unseen, is_reloaded) =
     each((false, 2s, false), (false, 1m, true), (true, 1m, false))
-  tab = open_unseen(if was_open { "/" } else { address })
+  tab = open_page(if was_open { "/" } else { address }, is_hidden: true)
   if was_open {
     tab.show()
     tab.hide()
@@ -387,8 +355,8 @@ test "any link's notice lasts five seconds from when its tab is first seen" {
 
 test "a link's manners are there with its notice, whatever other tabs saved before it was seen" {
   set_time_limit(2m)
-  tab = open_unseen("/#named/YQ/2/carousel/{starter_in_a_link}")
-  tab.store(:local, "huddle.draft", "[]", is_heard: each(true, false))
+  tab = open_page("/#named/YQ/2/carousel/{starter_in_a_link}", is_hidden: true)
+  store(tab, :own_manners, "[]", is_heard: each(true, false))
   tab.show()
   expect tab.is_visible("Shared manners loaded: a") and written(tab) == starter
 }
@@ -399,8 +367,8 @@ test "a link whose name has a line break is damaged, and one with a space isn't"
   for name in ["YQpi", "YQ1i"] {
     tab.visit("/#named/{name}/0/turncoat")
     expect tab.is_visible(damaged) and written(tab) == starter
-    expect text(tab, "[role=tab][aria-selected=true]") == "First Snow"
-    expect becomes_true(30s, () => not tab.is_visible(damaged))
+    expect on_show(tab) == "18:00 | First Snow"
+    wait_out_notices(tab)
   }
 
   tab.visit("/#named/YSBi/0/turncoat")
@@ -415,10 +383,9 @@ const earlier_notebook = `{"tries":[{"number":1,"rules":[],"scores":[null,6,null
 
 test "a name that was saved with a line break is shown and shared with a space" {
   set_time_limit(2m)
-  tab = open_blank_tab()
-  tab.set_frame_rate(4)
-  tab.store(:local, "huddle.records", earlier_bests)
-  tab.store(:local, "huddle.notebook", earlier_notebook)
+  tab = blank_tab()
+  store(tab, :bests, earlier_bests)
+  store(tab, :notebook, earlier_notebook)
   tab.visit("/")
   expect tab.attribute("Pin try 1", "aria-pressed") == "true" and try_scores(tab, 1) == "– 6 – –"
   expect shown_name(tab, 1) == "a b"
@@ -429,8 +396,8 @@ test "a name that was saved with a line break is shown and shared with a space" 
 test "whatever breaks an earlier tab saves in a name, it's shown and shared with one space for each" {
   set_time_limit(2m)
   tab = open_page()
-  tab.store(:local, "huddle.records", earlier_bests)
-  tab.store(:local, "huddle.notebook", earlier_notebook)
+  store(tab, :bests, earlier_bests)
+  store(tab, :notebook, earlier_notebook)
   tab.click(score_button(1, "Turncoat"))
   tab.click("Pause")
 
@@ -438,11 +405,7 @@ test "whatever breaks an earlier tab saves in a name, it's shown and shared with
   for line_break in ["\n", "\r", "\r\n"] {
     for count in [1, 22] {
       (saved_as, shown) = ("a{line_break.repeat(count)}b", "a{" ".repeat(count)}b")
-      tab.store(
-        :local,
-        "huddle.notebook",
-        earlier_notebook.replace(`"a\nb"`, json.encode(saved_as)),
-      )
+      store(tab, :notebook, earlier_notebook.replace(`"a\nb"`, json.encode(saved_as)))
       tab.click("Rename try 1")
       expect tab.value(css("dialog input")) == shown
       tab.click("Cancel")
@@ -452,22 +415,23 @@ test "whatever breaks an earlier tab saves in a name, it's shown and shared with
   }
 }
 
-const starter_in_a_link = "chilled-anywhere-walk_downwind/too_warm-anywhere-make_room"
-
 test "a link to the manners that are already there changes just the storm, and says nothing" {
   set_time_limit(2m)
   tab = open_page("/#2/carousel/{starter_in_a_link}")
-  expect on_show(tab) == "Carousel" and text(tab, ".toast") == "" and not tab.is_visible("Undo")
-  expect outcome(tab) == "23 | Carousel | The long night of Alf Rime"
+  expect on_show(tab) == "18:00 | Carousel"
+    and text(tab, ".toast") == ""
+    and not tab.is_visible("Undo")
+  run_to_dawn(tab)
+  expect on_show(tab) == "06:00 | 23 | Carousel | The long night of Alf Rime"
 }
 
 test "a link to the player's own manners ends a borrowing, and puts nothing in the notebook" {
   set_time_limit(2m)
   tab = open_page("/#0/turncoat")
   expect tab.is_visible("Undo") and tab.is_visible("Shared manners loaded.")
-  expect becomes_true(30s, () => text(tab, ".toast") == "")
+  wait_out_notices(tab)
   tab.visit("/#2/white_howl/{starter_in_a_link}")
-  expect tab.is_visible("Shared manners loaded.") and on_show(tab) == "White Howl"
+  expect tab.is_visible("Shared manners loaded.") and on_show(tab) == "18:00 | White Howl"
   expect written(tab) == starter and not tab.is_visible("Undo") and try_numbers(tab).is_empty()
 }
 
@@ -478,7 +442,7 @@ test "a hidden tab that's sent two links opens only the last" {
   for address in ["/#named/UmluZw/0/turncoat", "/#0/carousel"] { tab.visit(address) }
   tab.show()
   expect tab.is_visible("Shared manners loaded.") and tab.count(css(".toast")) == 1
-  expect on_show(tab) == "Carousel"
+  expect on_show(tab) == "18:00 | Carousel"
   run_to_dawn(tab)
   expect try_scores(tab, 1) == "– – 7 –" and shown_name(tab, 1) is none
 }
@@ -502,10 +466,10 @@ test "a night that's run to mend a lost best doesn't give a waiting name" {
   tab = open_page()
   run_to_dawn(tab)
   tab.visit("/#named/UmluZw/2/turncoat/{starter_in_a_link}")
-  tab.store(:local, "huddle.records", none, is_heard: false)
+  store(tab, :bests, none, is_heard: false)
   tab.hide()
   tab.show()
-  expect tab.stored(:local, "huddle.records") is not none
+  expect stored(tab, :bests) is not none
   choose_storm(tab, "First Snow")
   expect text(tab, ".best b") == "57" and shown_name(tab, 1) is none
   choose_storm(tab, "Turncoat")
@@ -520,6 +484,7 @@ test "a named link with five manners is shared again just as it came" {
     + "/anything-anywhere-push_in"
   tab = open_page(address)
   expect tab.is_visible("Shared manners loaded: Five for the howl")
-  expect outcome(tab) == "15 | White Howl | The long night of Kip Waddles"
+  run_to_dawn(tab)
+  expect on_show(tab) == "06:00 | 15 | White Howl | The long night of Kip Waddles"
   expect share(tab) == address
 }

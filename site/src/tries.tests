@@ -1,8 +1,8 @@
 import json
 import test_tabs { BrowserTab, css, wait }
 import ./helpers {
-  long_link, name_try, nth_list, open_page, run_to_dawn, score_button, shown_name, text,
-  try_all_four, try_numbers, try_scores, written,
+  long_link, name_try, nth_list, on_show, open_page, run_to_dawn, score_button, shown_name, starter,
+  starter_sentences, store, text, try_all_four, try_manners, try_numbers, try_scores, written,
 }
 import ./manners
 import ./notebook { Notebook }
@@ -19,10 +19,6 @@ test "the header leads to the notebook, which says what it holds and how to fill
   expect 0.0 <= tab.bounding_box(css("#notebook h2")).y < 700.0
   expect text(tab, ".room").starts_with("It holds 30 tries, and has 0 now.")
   expect text(tab, ".no-tries").contains("Run a night to dawn")
-}
-
-fn on_show(tab: BrowserTab) -> Text {
-  text(tab, ".clock, .score b, [role=tab][aria-selected=true], #story h2")
 }
 
 // The storms in which a try is marked highest, counted from 1.
@@ -49,8 +45,7 @@ test "tries are written down as the player goes" {
   tab.click("Skip to dawn")
   expect try_numbers(tab) == [1] and try_scores(tab, 1) == "57 – – –"
   expect tab.count(css("#try-1 .won")) == 1 and in_editor(tab) == ""
-  expect text(tab, "#try-1 li")
-    == "When chilled or colder, anywhere: walk downwind | When too warm, anywhere: make room"
+  expect try_manners(tab, 1) == starter_sentences
 
   own = written(tab)
   try_all_four(tab)
@@ -73,7 +68,7 @@ test "tries are written down as the player goes" {
   expect tab.name_of(score_button(3, "Turncoat"))
     == "Watch try 3 in Turncoat: 73, 3 of 3 stars, highest"
   tab.click(score_button(1, "Turncoat"))
-  expect written(tab) == ["chilled anywhere walk_downwind", "too_warm anywhere make_room"]
+  expect written(tab) == starter
   expect on_show(tab) == "18:00 | Turncoat" and tab.is_visible("Pause")
   tab.click("Skip to dawn")
   expect on_show(tab) == "06:00 | 21 | Turncoat | The long night of Juno Sleet"
@@ -89,7 +84,7 @@ test "all four storms take the manners as they were at the press, and then show 
   tab.click("Run the blizzard")
   tab.press_in("Try all four storms", "enter")
   expect tab.attribute("Trying all four…", "aria-busy") == "true" and try_numbers(tab).is_empty()
-  tab.store(:local, "huddle.draft", "[]")
+  store(tab, :own_manners, "[]")
   wait(1s)
   expect try_scores(tab, 1) == "57 21 23 18 18" and written(tab).is_empty()
   row = tab.bounding_box(css("#try-1"))
@@ -151,12 +146,12 @@ fn fill(tab: BrowserTab, pins: Int, best: Int = 2) {
     if number <= pins { expect book.set_pinned(number, true) }
   }
 
-  tab.store(:local, "huddle.records", json.encode(bests))
-  tab.store(:local, "huddle.notebook", json.encode(book))
+  store(tab, :bests, json.encode(bests))
+  store(tab, :notebook, json.encode(book))
 }
 
 fn run_list(tab: BrowserTab, list: Int) {
-  tab.store(:local, "huddle.draft", json.encode(nth_list(list)))
+  store(tab, :own_manners, json.encode(nth_list(list)))
   run_to_dawn(tab)
 }
 
@@ -182,7 +177,7 @@ test "naming a try neither pins it nor counts as running it" {
   set_time_limit(3m)
   tab = open_page()
   fill(tab, 0, best: 1)
-  tab.store(:local, "huddle.draft", json.encode(nth_list(31)))
+  store(tab, :own_manners, json.encode(nth_list(31)))
   name_try(tab, 1, "Keeper")
   name_try(tab, 2, "Spare")
   expect shown_name(tab, 2) == "Spare"
