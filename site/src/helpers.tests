@@ -69,6 +69,17 @@ pub fn store(tab: BrowserTab, save: Save, contents: Str?, is_heard: Bool = true)
 
 pub fn choose_storm(tab: BrowserTab, title: Str) { tab.click(css("[role=tab] span", text: title)) }
 
+// Edits the starting manners into the long link's.
+pub fn write_three_for_turncoat(tab: BrowserTab) {
+  choose_storm(tab, "Turncoat")
+  tab.click("Add a manner")
+  tab.type("Manner 1: feeling", "freezing")
+  tab.type("Manner 1: place", "on the edge")
+  tab.type("Manner 2: feeling", "cozy or warmer")
+  tab.type("Manner 2: place", "inside")
+  tab.type("Manner 3: action", "push toward warmth")
+}
+
 pub fn run_to_dawn(tab: BrowserTab) {
   tab.click("Run the blizzard")
   tab.click("Skip to dawn")

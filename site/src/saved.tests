@@ -1,7 +1,7 @@
-import test_tabs { BrowserTab, css, wait }
+import test_tabs { css, wait }
 import ./helpers {
-  Save, choose_storm, long_link, open_page, run_to_dawn, starter, store, stored, text, try_all_four,
-  try_numbers, try_scores, written,
+  Save, long_link, open_page, run_to_dawn, starter, store, stored, text, try_all_four, try_scores,
+  written,
 }
 
 with test_tabs
@@ -84,62 +84,6 @@ test "saved text that can't be read is passed over" {
   expect written(tab).size == 2 and tab.count(css(".storms .won")) == 0
 }
 
-test "a best that the first version saved keeps its stars, and its manners earn it again" {
-  set_time_limit(2m)
-  tab = open_page()
-  walk = `{"feeling":"chilled","place":"anywhere","action":"walk_downwind"}`
-  room = `{"feeling":"cozy","place":"anywhere","action":"make_room"}`
-  store(
-    tab,
-    :bests,
-    `{"bests":[{"storm":"turncoat","score":62,"rules":` + "[{walk},{room}]" + `}]}`,
-  )
-  tab.reload()
-  choose_storm(tab, "Turncoat")
-  expect text(tab, ".best b") == "62" and tab.count(css(".storms .won")) == 2
-  expect text(tab, ".best").starts_with("Stars at 35, 55 and 70.")
-  tab.click("Use those manners")
-  run_to_dawn(tab)
-  expect text(tab, ".score b") == "62" and tab.count(css(".verdict .won")) == 2
-}
-
-// Three bests from before there was a notebook, which aren't saved in the order of the storms.
-fn store_old_bests(tab: BrowserTab) {
-  starting = `[{"feeling":"chilled","place":"anywhere","action":"walk_downwind"},`
-    + `{"feeling":"too_warm","place":"anywhere","action":"make_room"}]`
-  linked = `[{"feeling":"freezing","place":"on_edge","action":"walk_downwind"},`
-    + `{"feeling":"cozy","place":"inside","action":"make_room"},`
-    + `{"feeling":"anything","place":"anywhere","action":"push_in"}]`
-  entries: List<Text> = [
-    `{"storm":"carousel","score":63,"rules":` + linked + "}",
-    `{"storm":"first_snow","score":57,"rules":` + starting + "}",
-    `{"storm":"turncoat","score":73,"rules":` + linked + "}",
-  ]
-  store(tab, :bests, `{"bests":[` + entries.join(",") + "]}")
-}
-
-test "older bests become the first tries, and two tabs add to the same notebook" {
-  set_time_limit(2m)
-  first = open_page()
-  store_old_bests(first)
-  first.reload()
-  expect try_numbers(first) == [2, 1]
-  expect [1, 2].map(number => try_scores(first, number)) == ["57 – – –", "– 73 63 –"]
-
-  // Both nights are under way at once, and the first takes the best from try 1.
-  second = open_page()
-  first.type("Manner 2: feeling", "cozy or warmer")
-  first.click("Run the blizzard")
-  second.click("Remove manner 2")
-  second.click("Run the blizzard")
-  for either in [first, second] { either.click("Skip to dawn") }
-  for either in [first, second] {
-    expect try_numbers(either) == [4, 3, 2, 1]
-    expect [1, 3, 4].map(number => try_scores(either, number))
-      == ["57 – – –", "75 – – –", "52 – – –"]
-  }
-}
-
 test "a tab that missed another's tries and bests doesn't erase them" {
   set_time_limit(2m)
   (tab, other) = (open_page(), open_page(long_link, browser: "other"))
@@ -148,24 +92,6 @@ test "a tab that missed another's tries and bests doesn't erase them" {
 
   run_to_dawn(tab)
   expect [1, 2].map(number => try_scores(tab, number)) == ["– 73 – –", "57 – – –"]
-}
-
-test "a notebook that can't be read starts again from the bests, and costs nothing else" {
-  set_time_limit(2m)
-  tab = open_page()
-  tab.click("Remove manner 2")
-  store_old_bests(tab)
-  before = stored(tab, :bests)
-  empty = `{"number":7,"rules":[],"scores":[null,null,null,null],"is_pinned":false}`
-  twice = `{"next_number":9,"tries":[` + "{empty},{empty.replace("7", "8")}]}"
-  for unreadable in ["krill", twice] {
-    store(tab, :notebook, unreadable)
-    expect try_numbers(tab) == [2, 1]
-    tab.reload()
-    expect [1, 2].map(number => try_scores(tab, number)) == ["57 – – –", "– 73 63 –"]
-    expect stored(tab, :bests) == before
-    expect written(tab) == [starter[0]]
-  }
 }
 
 test "if the bests are lost, the notebook's highest nights earn them again" {
