@@ -45,10 +45,10 @@ test "the figures count the right turns" {
   (tab, record) = (open_page("/#{address}"), night_of(address))
   run_to_dawn(tab)
   var inside = 0, freezing = 0, welcomes = 0
-  for frame in record.frames {
+  for turn, frame in record.frames {
     entry = frame.entries[record.coldest]
     if not entry.felt.touch.has(none) { inside += 1 }
-    if entry.warmth < 3000 { freezing += 1 }
+    if entry.warmth < 3000 or (turn == 0 and entry.felt.warmth < 3000) { freezing += 1 }
     if entry.move is :squeezed_past(_) { welcomes += 1 }
   }
 

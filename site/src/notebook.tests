@@ -60,7 +60,7 @@ test "bests are taken in by the order of the storms, and only once" {
   expect book.with_bests(bests) == book
 }
 
-// The ticket's rules, kept with a time for each try in place of an order.
+// README.md's rules for the notebook, kept with a time for each try in place of an order.
 data ModelTry {
   list: Int,
   number: Int,
@@ -144,6 +144,6 @@ test "a zero is a score, so it counts as the Worst and comes before a blank" {
 test "a notebook that was saved before there were names opens with none" {
   older = `{"tries":[{"number":7,"rules":[],"scores":[0,6,null,5],"is_pinned":true}],`
     + `"next_number":9}`
-  expect json.decode<Notebook>(older).tries
+  expect Notebook.from_saved(older)?.tries
     == [Try { number: 7, rules: [], scores: [0, 6, none, 5], is_pinned: true, name: "" }]
 }
