@@ -4,7 +4,7 @@ import ./dawn
 import ./ice { Bird }
 import ./manners { Rule }
 import ./night { Night }
-import ./records { Best }
+import ./scores { Outcome }
 import ./storms { Storm, Turn, turns_in_a_night }
 import ./warmth { Warmth }
 
@@ -71,7 +71,7 @@ fn set_time(turns: F64) {
   @time = turns.clamp(0.0, F64(turns_in_a_night))
   if @is_dawn {
     @is_playing = false
-    if not was_dawn and @shown is some(shown) { dawn.arrive([Best.of(shown)]) }
+    if not was_dawn and @shown is some(shown) { dawn.arrive([Outcome.of(shown)]) }
     @has_ended = true
   }
 }

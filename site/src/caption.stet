@@ -35,7 +35,7 @@ fn describe(entry: Entry, rules: [Rule]) -> Text {
   first =
     manners.first_match(rules, entry.felt) else return "{state} No manner fits, so it stands still."
   chosen = rules[first].action
-  "{state} Manner {first + 1} says to {chosen.label}{outcome(chosen, entry.move)}."
+  "{state} Manner {first + 1} says to {chosen.label}{what_came_of(chosen, entry.move)}."
 }
 
 fn whereabouts(felt: Senses) -> Text {
@@ -43,7 +43,7 @@ fn whereabouts(felt: Senses) -> Text {
   if felt.is_in_wind() { "{place} and in the wind" } else { "{place} and out of the wind" }
 }
 
-fn outcome(chosen: Action, move: Move) -> Text {
+fn what_came_of(chosen: Action, move: Move) -> Text {
   match move {
     :squeezed_past(other) => ", and it squeezes past {names.first(other)}"
     :gave_way(other) => ", and it lets {names.first(other)} by"

@@ -12,8 +12,8 @@ test "a caption names the manner that fits, and what came of it" {
   expect describe(entry, manners.starter.reversed())
     == "is freezing, on the edge and in the wind. Manner 2 says to walk downwind, and it goes 2 steps."
   expect describe(entry, []).ends_with("No manner fits, so it stands still.")
-  expect outcome(:make_room, :gave_way(1)) == ", and it lets Mabel by"
-  expect outcome(:push_in, :stayed) == ", but there's no way through"
+  expect what_came_of(:make_room, :gave_way(1)) == ", and it lets Mabel by"
+  expect what_came_of(:push_in, :stayed) == ", but there's no way through"
 }
 
 test "the coldest bird is ringed and followed, until another is clicked" with test_tabs {

@@ -1,6 +1,6 @@
 // What follows when the player takes a night to dawn, by watching it or by trying all four storms.
 import ./link { Link }
-import ./records { Best }
+import ./scores { Outcome }
 import ./saved
 
 // The last link that opened, while its name waits for its manners to reach dawn. It isn't saved, so
@@ -12,9 +12,9 @@ pub fn hold_name(shared: Link) {
 }
 
 // Saves the scores, and gives the waiting name if these are its manners.
-pub fn arrive(attempts: List<Best>) {
-  saved.keep_scores(attempts)
-  if @waiting is some(shared) and attempts.any(attempt => attempt.rules == shared.rules) {
+pub fn arrive(outcomes: List<Outcome>) {
+  saved.write_down(outcomes)
+  if @waiting is some(shared) and outcomes.any(outcome => outcome.rules == shared.rules) {
     saved.offer_name(shared.rules, shared.name)
     @waiting = none
   }

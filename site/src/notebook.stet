@@ -2,7 +2,7 @@
 import fields
 import json { Json }
 import ./manners { Rule }
-import ./records { Best, Records }
+import ./scores { Outcome, Bests }
 import ./storms { Storm }
 import ./try_name
 
@@ -34,11 +34,11 @@ pub fn Try.worst(self) -> Int? {
   if @scores.has(none) { none } else { @scores.filter_map(score => score).min() }
 }
 
-fn Try.must_stay(self, bests: Records) -> Bool {
+fn Try.must_stay(self, bests: Bests) -> Bool {
   @is_pinned or Storm.all.any(storm => bests.best(storm) is some(best) and best.rules == @rules)
 }
 
-spec fn holds_a_best(one: Try, bests: Records) -> Bool {
+spec fn holds_a_best(one: Try, bests: Bests) -> Bool {
   any storm: Storm { bests.best(storm) is some(best) and best.rules == one.rules }
 }
 
@@ -64,7 +64,7 @@ spec fn has_score(tries: [Try], rules: [Rule], storm: Storm, score: Int) -> Bool
   any one in tries { one.rules == rules and one.score(storm) == score }
 }
 
-spec fn is_within(tries: [Try], bests: Records) -> Bool {
+spec fn is_within(tries: [Try], bests: Bests) -> Bool {
   every one in tries {
     every storm: Storm {
       if one.score(storm) is some(score) { bests.best(storm) is some(best) and score <= best.score }
@@ -152,7 +152,7 @@ pub fn Notebook.in_order(self, order: Order) -> List<Try> {
 }
 
 // A storm whose highest score here is above its best, and the manners that have that score.
-pub fn Notebook.above_its_best(self, bests: Records) -> (Storm, List<Rule>)? {
+pub fn Notebook.above_its_best(self, bests: Bests) -> (Storm, List<Rule>)? {
   claim (result is none) == is_within(@tries, bests)
 
   for storm in Storm.all {
@@ -166,7 +166,7 @@ pub fn Notebook.above_its_best(self, bests: Records) -> (Storm, List<Rule>)? {
 }
 
 // Makes these manners the latest try, and adds them with four blanks if they're new.
-pub fn Notebook.put(edit self, rules: [Rule], bests: Records) {
+pub fn Notebook.put(edit self, rules: [Rule], bests: Bests) {
   spec is_new = every one in old @tries { one.rules != rules }
   claim @tries.last() is some(latest) and latest.rules == rules
   claim @next_number == old @next_number + (if is_new { 1 } else { 0 })
@@ -206,8 +206,8 @@ pub fn Notebook.put(edit self, rules: [Rule], bests: Records) {
   @next_number += 1
 }
 
-pub fn Notebook.record(edit self, attempt: Best, bests: Records) {
-  claim has_score(@tries, attempt.rules, attempt.storm, attempt.score)
+pub fn Notebook.write_down(edit self, outcome: Outcome, bests: Bests) {
+  claim has_score(@tries, outcome.rules, outcome.storm, outcome.score)
   claim names_stay(old @tries, @tries)
   claim every one in old @tries {
     if one.is_pinned or holds_a_best(one, bests) { is_kept(one, @tries) }
@@ -217,7 +217,7 @@ pub fn Notebook.record(edit self, attempt: Best, bests: Records) {
   claim every one in old @tries {
     every now in @tries {
       every storm: Storm {
-        if now.rules == one.rules and (one.rules != attempt.rules or storm != attempt.storm) {
+        if now.rules == one.rules and (one.rules != outcome.rules or storm != outcome.storm) {
           now.score(storm) == one.score(storm)
         }
       }
@@ -225,8 +225,8 @@ pub fn Notebook.record(edit self, attempt: Best, bests: Records) {
   }
 
   claim if is_within(old @tries, bests)
-      and bests.best(attempt.storm) is some(best)
-      and attempt.score <= best.score {
+      and bests.best(outcome.storm) is some(best)
+      and outcome.score <= best.score {
     is_within(@tries, bests)
   }
 
@@ -234,18 +234,18 @@ pub fn Notebook.record(edit self, attempt: Best, bests: Records) {
   claim every one in @tries {
     every storm: Storm {
       if one.score(storm) is some(score) {
-        (one.rules == attempt.rules and storm == attempt.storm and score == attempt.score)
+        (one.rules == outcome.rules and storm == outcome.storm and score == outcome.score)
           or has_score(old @tries, one.rules, storm, score)
       }
     }
   }
 
-  @put(attempt.rules, bests)
-  @tries[@tries.size - 1].scores[Int(attempt.storm)] = attempt.score
+  @put(outcome.rules, bests)
+  @tries[@tries.size - 1].scores[Int(outcome.storm)] = outcome.score
 }
 
 // Adds each best that's missing, such as one that was saved before there was a notebook.
-pub fn Notebook.with_bests(self, bests: Records) -> Notebook {
+pub fn Notebook.with_bests(self, bests: Bests) -> Notebook {
   claim names_stay(@tries, result.tries)
   claim every storm: Storm {
     if bests.best(storm) is some(best) {
@@ -260,7 +260,7 @@ pub fn Notebook.with_bests(self, bests: Records) -> Notebook {
   claim every one in result.tries {
     every storm: Storm {
       if one.score(storm) is some(score) {
-        bests.best(storm) == Best { storm, score, rules: one.rules }
+        bests.best(storm) == Outcome { storm, score, rules: one.rules }
           or has_score(@tries, one.rules, storm, score)
       }
     }
@@ -275,7 +275,7 @@ pub fn Notebook.with_bests(self, bests: Records) -> Notebook {
     }
 
     best = bests.best(storm) else continue
-    if book.find(best.rules)?.score(storm) is none { book.record(best, bests) }
+    if book.find(best.rules)?.score(storm) is none { book.write_down(best, bests) }
   }
 
   book
@@ -342,7 +342,7 @@ pub fn Notebook.offer_name(edit self, rules: [Rule], name: Str) {
 }
 
 // The pins and the bests can never fill the notebook, so there's always a try that can go.
-pub proof fn there_is_always_room(book: Notebook, bests: Records) {
+pub proof fn there_is_always_room(book: Notebook, bests: Bests) {
   claim book.tries.count(one => one.must_stay(bests)) <= 24
 
   count_those_that_stay(book.tries, bests)

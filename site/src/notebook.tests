@@ -4,23 +4,23 @@ import ./helpers { nth_list }
 
 fn numbers(book: Notebook) -> List<Int> { book.tries.map(one => one.number).sorted() }
 
-fn run(edit book: Notebook, edit bests: Records, list: Int, storm: Storm, score: Int) {
-  attempt = Best { storm, score, rules: nth_list(list) }
-  bests.offer(attempt)
-  book.record(attempt, bests)
+fn run(edit book: Notebook, edit bests: Bests, list: Int, storm: Storm, score: Int) {
+  outcome = Outcome { storm, score, rules: nth_list(list) }
+  bests.offer(outcome)
+  book.write_down(outcome, bests)
 }
 
 test "the same manners are the same try, but not in another order, and no manners are a try too" {
   var book = Notebook()
   lists: List<List<Rule>> = [manners.starter, manners.starter.reversed(), [], manners.starter, []]
-  for rules in lists { book.put(rules, Records {}) }
+  for rules in lists { book.put(rules, Bests {}) }
 
   expect numbers(book) == [1, 2, 3]
   expect lists.map(rules => book.find(rules)?.number) == [1, 2, 3, 1, 3]
 }
 
 test "a full notebook drops the oldest try that isn't pinned or a best, and reuses no number" {
-  var book = Notebook(), bests = Records {}
+  var book = Notebook(), bests = Bests {}
   for list in 1..=30 {
     for storm in Storm.all {
       run(edit book, edit bests, list, storm, if list == 2 { 9 } else { 1 })
@@ -38,7 +38,7 @@ test "a full notebook drops the oldest try that isn't pinned or a best, and reus
 }
 
 test "there's still room with 20 pins and four bests, and a pin beyond 20 is refused" {
-  var book = Notebook(), bests = Records {}
+  var book = Notebook(), bests = Bests {}
   for list in 1..=100 {
     run(edit book, edit bests, list, Storm.all[list % 4], if 21 <= list <= 24 { 9 } else { 1 })
     expect book.set_pinned(list, true) == (list <= 20)
@@ -49,10 +49,10 @@ test "there's still room with 20 pins and four bests, and a pin beyond 20 is ref
 }
 
 test "bests are taken in by the order of the storms, and only once" {
-  var book = Notebook(), bests = Records {}
-  bests.offer(Best { storm: :carousel, score: 63, rules: nth_list(2) })
-  bests.offer(Best { storm: :first_snow, score: 57, rules: nth_list(1) })
-  bests.offer(Best { storm: :turncoat, score: 73, rules: nth_list(2) })
+  var book = Notebook(), bests = Bests {}
+  bests.offer(Outcome { storm: :carousel, score: 63, rules: nth_list(2) })
+  bests.offer(Outcome { storm: :first_snow, score: 57, rules: nth_list(1) })
+  bests.offer(Outcome { storm: :turncoat, score: 73, rules: nth_list(2) })
   book = book.with_bests(bests)
   expect book.tries.map(one => (one.number, one.rules)) == [(1, nth_list(1)), (2, nth_list(2))]
   expect book.tries.map(one => one.scores) == [[57, none, none, none], [none, 73, 63, none]]
@@ -71,7 +71,7 @@ data ModelTry {
 }
 
 test "a long session agrees with a plain model" (seed: u8) {
-  var dice = random.new(seed), book = Notebook(), bests = Records {}
+  var dice = random.new(seed), book = Notebook(), bests = Bests {}
   var model = List<ModelTry>(), count = 0, leaders = Map<Storm, (Int, Int)>()
   for time in 0..300 {
     (named, letters) = (dice.below(60), [0, 1, 24, 25][dice.below(4)])
@@ -130,7 +130,7 @@ test "a long session agrees with a plain model" (seed: u8) {
 }
 
 test "a zero is a score, so it counts as the Worst and comes before a blank" {
-  var book = Notebook(), bests = Records {}
+  var book = Notebook(), bests = Bests {}
   for storm in Storm.all { run(edit book, edit bests, 1, storm, Int(storm)) }
   for list in [2, 3, 2] { run(edit book, edit bests, list, :turncoat, 5) }
   book.put([], bests)

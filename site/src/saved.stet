@@ -4,21 +4,21 @@ import tab
 import ./manners { Rule }
 import ./night { Night }
 import ./notebook { Naming, Notebook }
-import ./records { Best, Records }
+import ./scores { Outcome, Bests }
 
 live draft_slot = storage.slot("huddle.draft", manners.starter)
-live records_slot = storage.slot("huddle.records", Records {})
+live bests_slot = storage.slot("huddle.records", Bests {})
 live notebook_slot = storage.slot("huddle.notebook", Notebook(), from_text: Notebook.from_saved)
 
 pub live last_draft = @draft_slot.value
-pub live bests = @records_slot.value
+pub live bests = @bests_slot.value
 pub live book = @notebook_slot.value.with_bests(@bests)
 
 pub fn keep_draft(rules: List<Rule>) { @draft_slot.set(rules) }
 
-pub fn keep_scores(attempts: List<Best>) {
-  change_notebook(for_the_bests: attempts, (it, held) => {
-    for attempt in attempts { it.record(attempt, held) }
+pub fn write_down(outcomes: List<Outcome>) {
+  change_notebook(for_the_bests: outcomes, (it, held) => {
+    for outcome in outcomes { it.write_down(outcome, held) }
   })
 }
 
@@ -45,13 +45,13 @@ pub fn offer_name(rules: List<Rule>, name: Text) {
 // Every change to the notebook comes through here, and so starts from the newest saves. New scores
 // are offered to the bests first, so that no tab sees a score that's above its best.
 fn change_notebook<R: Owned>(
-  for_the_bests: List<Best> = [],
-  make_change: pure fn(edit Notebook, Records) -> R,
+  for_the_bests: List<Outcome> = [],
+  make_change: pure fn(edit Notebook, Bests) -> R,
 ) -> R {
   bring_up_to_date()
   if not for_the_bests.is_empty() {
-    @records_slot.change(it => {
-      for attempt in for_the_bests { it.offer(attempt) }
+    @bests_slot.change(it => {
+      for outcome in for_the_bests { it.offer(outcome) }
     })
   }
 
@@ -62,7 +62,7 @@ fn change_notebook<R: Owned>(
 // Reads the newest saves, and saves the try of any best that had none. This isn't done on hearing
 // of another tab's best, since that tab is about to save the try itself.
 fn bring_up_to_date() {
-  @records_slot.read_again()
+  @bests_slot.read_again()
   @notebook_slot.read_again()
   held = @bests
   if @book != @notebook_slot.value { @notebook_slot.change(it => it = it.with_bests(held)) }
@@ -86,5 +86,5 @@ task mend_bests {
 
   if @unbacked is none { return }
   bring_up_to_date()
-  if @unbacked is some((storm, rules)) { keep_scores([Best.of(Night(storm, rules))]) }
+  if @unbacked is some((storm, rules)) { write_down([Outcome.of(Night(storm, rules))]) }
 }

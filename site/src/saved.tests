@@ -67,7 +67,7 @@ test "edits that can't be saved stay in the editor, and the player is told" {
   expect tab.is_visible("Your changes couldn't be saved on this device.")
 }
 
-test "a night that's left before dawn sets no record" {
+test "a night that's left before dawn sets no best" {
   set_time_limit(2m)
   tab = open_page()
   tab.click("Run the blizzard")

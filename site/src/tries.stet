@@ -9,7 +9,7 @@ import ./draft
 import ./naming { NameButton, NameDialog }
 import ./notebook { Order, Try, most_pins, most_tries }
 import ./rating
-import ./records
+import ./scores
 import ./saved
 import ./storms { Storm }
 import ./verdict { Stars }
@@ -37,14 +37,14 @@ action try_all() {
   rules = copy draft.rules
 
   // Four nights take a second or more, so the page only does them itself if no worker will load.
-  attempts = if await has_worker() {
-    await worker.run(() => records.in_every_storm(rules))
+  outcomes = if await has_worker() {
+    await worker.run(() => scores.in_every_storm(rules))
   } else {
     none
   }
 
-  dawn.arrive(attempts else records.in_every_storm(rules))
-  tried = saved.book.find(rules) else panic("these manners were just recorded")
+  dawn.arrive(outcomes else scores.in_every_storm(rules))
+  tried = saved.book.find(rules) else panic("these manners were just written down")
   Window.focus("try-{tried.number}")
   Window.scroll_into_view("try-{tried.number}")
 }
@@ -180,7 +180,7 @@ view Manners(one: Try) {
 view Score(one: Try, storm: Storm) {
   live is_highest = one.score(storm) is some(score) and saved.book.highest(storm) == score
 
-  live outcome = if one.score(storm) is some(score) {
+  live spoken = if one.score(storm) is some(score) {
     "{score}, {rating.stars(storm, score)} of 3 stars{if @is_highest { ", highest" } else { "" }}"
   } else {
     "not run yet"
@@ -189,7 +189,7 @@ view Score(one: Try, storm: Storm) {
   <button
     class="result keep-clear"
     class.highest={@is_highest}
-    aria-label="Watch try {one.number} in {storm.title}: {@outcome}"
+    aria-label="Watch try {one.number} in {storm.title}: {@spoken}"
     on.click={watch(one, storm)}
   >
     <small>{storm.title}</small>

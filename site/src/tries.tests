@@ -6,7 +6,7 @@ import ./helpers {
 }
 import ./manners
 import ./notebook { Notebook }
-import ./records { Records }
+import ./scores { Bests }
 
 with test_tabs
 
@@ -132,12 +132,12 @@ test "a keyboard can choose a score, and the night plays in view with the same s
 
 // Saves 30 tries, last run in the order of their numbers. One holds all four bests.
 fn fill(tab: BrowserTab, pins: Int, best: Int = 2) {
-  var book = Notebook(), bests = Records {}
+  var book = Notebook(), bests = Bests {}
   for number in 1..=30 {
     if number == best {
-      for attempt in records.in_every_storm(manners.starter) {
-        bests.offer(attempt)
-        book.record(attempt, bests)
+      for outcome in scores.in_every_storm(manners.starter) {
+        bests.offer(outcome)
+        book.write_down(outcome, bests)
       }
     } else {
       book.put(nth_list(number), bests)

@@ -1,11 +1,11 @@
 // A try that must stay is pinned or is the one holder of some storm's best.
 part of notebook
 
-spec fn holders(tries: [Try], bests: Records, storm: Storm) -> Int {
+spec fn holders(tries: [Try], bests: Bests, storm: Storm) -> Int {
   tries.count(one => bests.best(storm) is some(best) and best.rules == one.rules)
 }
 
-proof fn count_those_that_stay(tries: [Try], bests: Records) {
+proof fn count_those_that_stay(tries: [Try], bests: Bests) {
   claim tries.count(one => one.must_stay(bests))
     <= tries.count(one => one.is_pinned)
       + holders(tries, bests, :first_snow)
@@ -16,6 +16,6 @@ proof fn count_those_that_stay(tries: [Try], bests: Records) {
   if tries.size > 0 { count_those_that_stay(tries[1..], bests) }
 }
 
-proof fn one_holder(book: Notebook, bests: Records, storm: Storm) {
+proof fn one_holder(book: Notebook, bests: Bests, storm: Storm) {
   claim holders(book.tries, bests, storm) <= 1
 }
