@@ -19,12 +19,12 @@ pub table Hint | text: Str {
 // A round huddle has about 60 birds on its edge.
 const edge_of_a_thin_huddle = 70
 
-pub fn hint(record: Night) -> Hint {
-  swaps = count(record, entry => entry.move is :gave_way(_))
-  walks = count(record, entry => entry.move is :walked(_))
-  returns = count(record, entry => entry.move is :turned_back)
-  edge = count(record, entry => not entry.felt.is_inside()) / turns_in_a_night
-  if rating.stars(record.storm, record.score()) == 3 { return :mastered }
+pub fn hint(night: Night) -> Hint {
+  swaps = count(night, entry => entry.move is :gave_way(_))
+  walks = count(night, entry => entry.move is :walked(_))
+  returns = count(night, entry => entry.move is :turned_back)
+  edge = count(night, entry => not entry.felt.is_inside()) / turns_in_a_night
+  if rating.stars(night.storm, night.score()) == 3 { return :mastered }
   if walks == 0 and returns > 0 { return :all_in_vain }
   if swaps + walks == 0 { return :nobody_moved }
   if swaps == 0 { return :no_way_in }
@@ -33,6 +33,6 @@ pub fn hint(record: Night) -> Hint {
   if walks == 0 { :no_walkers } else { :close }
 }
 
-fn count(record: Night, counts: fn(Entry) -> Bool) -> Int {
-  record.frames.sum(frame => frame.entries.count(counts))
+fn count(night: Night, counts: fn(Entry) -> Bool) -> Int {
+  night.frames.sum(frame => frame.entries.count(counts))
 }

@@ -23,12 +23,12 @@ test "walkers that all turn back aren't said to have stood still" {
 
 test "what a hint says happened is what happened" (storm: Storm, rules: [Rule; 3]) {
   set_time_limit(5m)
-  record = Night(storm, rules)
-  moves = record.frames.flat_map(frame => frame.entries.map(entry => entry.move))
+  night = Night(storm, rules)
+  moves = night.frames.flat_map(frame => frame.entries.map(entry => entry.move))
   has_swaps = moves.any(move => move is :squeezed_past(_))
   has_walks = moves.any(move => move is :walked(_) | :turned_back)
-  expect match hint(record) {
-    :mastered => record.score() >= rating.marks(storm)[2]
+  expect match hint(night) {
+    :mastered => night.score() >= rating.marks(storm)[2]
     :nobody_moved => moves.all(move => move is :stayed)
     :all_in_vain => has_walks and moves.all(move => move is not :walked(_))
     :no_way_in => not has_swaps

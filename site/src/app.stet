@@ -34,7 +34,7 @@ view Page() {
         <Stage/>
         if not blizzard.is_dawn { <Caption/> }
         <div role="status">
-          if blizzard.is_dawn and blizzard.shown is some(shown) { <Verdict record={shown}/> }
+          if blizzard.is_dawn and blizzard.shown is some(shown) { <Verdict night={shown}/> }
         </div>
       </div>
       <Timeline/>
@@ -46,8 +46,8 @@ view Page() {
     </div>
     if blizzard.has_ended and blizzard.shown is some(shown) and blizzard.followed is some(bird) {
       <article class="report">
-        <RollCall record={shown} followed={bird}/>
-        <Biography record={shown} bird={bird}/>
+        <RollCall night={shown} followed={bird}/>
+        <Biography night={shown} bird={bird}/>
       </article>
     }
     <Tries/>

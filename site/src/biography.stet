@@ -10,20 +10,20 @@ import ./storms { turns_in_a_night }
 import ./story
 import ./warmth { chilled_below, max_warmth }
 
-pub view Biography(record: Night, bird: Bird) {
-  live life = record.life(bird)
-  live ends_inside = record.frames[turns_in_a_night - 1].ends_inside(bird)
+pub view Biography(night: Night, bird: Bird) {
+  live life = night.life(bird)
+  live ends_inside = night.frames[turns_in_a_night - 1].ends_inside(bird)
 
   <section id="story" tabindex="-1">
     <div class="figures">
       <hgroup>
         <p>
-          if bird == record.coldest { "The coldest bird" } else { "One of the colony" }
+          if bird == night.coldest { "The coldest bird" } else { "One of the colony" }
         </p>
         <h2>"The long night of {names.full(bird)}"</h2>
       </hgroup>
       <dl>
-        <div><dt>"Average comfort"</dt><dd>"{record.comfort(bird)}"</dd></div>
+        <div><dt>"Average comfort"</dt><dd>"{night.comfort(bird)}"</dd></div>
         <div>
           <dt>"Inside"</dt><dd>{story.duration(@life.count(entry => entry.felt.is_inside()))}</dd>
         </div>

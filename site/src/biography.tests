@@ -20,19 +20,19 @@ test "with no manners, the story is of a bird who never gets in" {
 
 test "the chart and the chapters are the coldest bird's, and a chapter plays its moment" {
   set_time_limit(2m)
-  (tab, record) = (open_page(), Night(:first_snow, manners.starter))
-  life = record.frames.map(frame => frame.entries[record.coldest])
+  (tab, night) = (open_page(), Night(:first_snow, manners.starter))
+  life = night.frames.map(frame => frame.entries[night.coldest])
   run_to_dawn(tab)
   tab.click("Read the story")
   expect tab.is_focused(css("#story"))
-  expect text(tab, "#story h2") == "The long night of {names.full(record.coldest)}"
+  expect text(tab, "#story h2") == "The long night of {names.full(night.coldest)}"
   expect tab.count(css("rect.inside")) == life.count(entry => entry.felt.is_inside())
   for turn in [0, 60, 179] {
     expected = 2 + life[turn].warmth * 98 / 10_000
     expect tab.attribute(css("rect.warmth[x='{turn}']"), "height") == "{expected}"
   }
 
-  chapters = story.chapters(names.first(record.coldest), life, true)
+  chapters = story.chapters(names.first(night.coldest), life, true)
   expect tab.texts(css("#story li p")) == chapters.map(chapter => chapter.text)
   tab.click(css("#story li:nth-of-type(4) button"))
   expect text(tab, ".clock") == storms.clock(chapters[3].turn)
@@ -42,11 +42,11 @@ test "the chart and the chapters are the coldest bird's, and a chapter plays its
 test "the figures count the right turns" {
   set_time_limit(2m)
   address = "turncoat/chilled-anywhere-push_in/cozy-anywhere-make_room"
-  (tab, record) = (open_page("/#{address}"), night_of(address))
+  (tab, night) = (open_page("/#{address}"), night_of(address))
   run_to_dawn(tab)
   var inside = 0, freezing = 0, welcomes = 0
-  for turn, frame in record.frames {
-    entry = frame.entries[record.coldest]
+  for turn, frame in night.frames {
+    entry = frame.entries[night.coldest]
     if not entry.felt.touch.has(none) { inside += 1 }
     if entry.warmth < 3000 or (turn == 0 and entry.felt.warmth < 3000) { freezing += 1 }
     if entry.move is :squeezed_past(_) { welcomes += 1 }

@@ -19,14 +19,14 @@ test "a caption names the manner that fits, and what came of it" {
 test "the coldest bird is ringed and followed, until another is clicked" with test_tabs {
   set_time_limit(2m)
   (tab, map) = (open_page(), role(:img, "Heat map of the colony"))
-  record = Night(:first_snow, manners.starter)
+  night = Night(:first_snow, manners.starter)
   tab.click(map)
   tab.click("Run the blizzard")
   tab.click("Pause")
-  expect text(tab, ".caption b") == names.full(record.coldest)
+  expect text(tab, ".caption b") == names.full(night.coldest)
 
-  dusk = Scene(record.frames[0], 0.0)
-  at = dusk.to_pixels(dusk.figures[record.coldest].at)
+  dusk = Scene(night.frames[0], 0.0)
+  at = dusk.to_pixels(dusk.figures[night.coldest].at)
   scale = tab.bounding_box(map).width / scene.width
   ring = tab.color_at(map, at.x * scale, (at.y + dusk.zoom * 0.8) * scale)
   expect (ring.r, ring.g, ring.b) == (255, 255, 255)
@@ -38,7 +38,7 @@ test "the coldest bird is ringed and followed, until another is clicked" with te
       + "Manner 2 says to make room, but nobody asks."
   expect tab.texts(css(".rule.in-use .word")) == ["2. When", "then"]
   tab.click("Follow the coldest")
-  expect text(tab, ".caption b") == names.full(record.coldest)
+  expect text(tab, ".caption b") == names.full(night.coldest)
 }
 
 test "the arrow keys pick a bird by where it stands, as a click does" with test_tabs {

@@ -1,7 +1,7 @@
 // What follows when the player takes a night to dawn, by watching it or by trying all four storms.
 import ./link { Link }
-import ./scores { Outcome }
 import ./saved
+import ./scores { Outcome }
 
 // The last link that opened, while its name waits for its manners to reach dawn. It isn't saved, so
 // it belongs to this tab, and a reload forgets it.

@@ -38,20 +38,21 @@ pub view Editor() {
       <Sortable
         class="rules"
         label="Manners"
-        items={draft.book.lines}
+        items={draft.rulebook.lines}
         id={line => line.id}
         name={line => line.rule.sentence()}
         by_handle_only
         on.move={draft.move(value.id, value.to.index)}
       >
         view row(line) {
-          position = draft.book.position(line.id) else panic("every row is a line of the book")
+          position =
+            draft.rulebook.position(line.id) else panic("every row is a line of the rulebook")
           <RuleRow line={line} position={position}/>
         }
       </Sortable>
     }
-    <button class="ghost add" disabled={draft.book.is_full()} on.click={draft.add()}>
-      if draft.book.is_full() {
+    <button class="ghost add" disabled={draft.rulebook.is_full()} on.click={draft.add()}>
+      if draft.rulebook.is_full() {
         "A penguin can only remember {most_rules}"
       } else {
         <Icon name={icons.plus}/>

@@ -19,9 +19,9 @@ fn numbers(entry: Entry) -> List<Int> {
   move + [entry.felt.wind.speed, entry.spot.column, entry.spot.row, entry.warmth]
 }
 
-fn fingerprint(record: Night) -> Int {
+fn fingerprint(night: Night) -> Int {
   var hash = 0
-  for frame in record.frames {
+  for frame in night.frames {
     for entry in frame.entries {
       for number in numbers(entry) { hash = (hash * 65_599 + number).floor_mod(999_999_937) }
     }
@@ -31,8 +31,8 @@ fn fingerprint(record: Night) -> Int {
 }
 
 fn outcome(address: Str) -> Text {
-  record = night_of(address)
-  "{record.score()} {names.full(record.coldest)} {fingerprint(record)}"
+  night = night_of(address)
+  "{night.score()} {names.full(night.coldest)} {fingerprint(night)}"
 }
 
 // Between them, these have every storm, feeling and place, and every action that moves a bird.

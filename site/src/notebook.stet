@@ -2,7 +2,7 @@
 import fields
 import json { Json }
 import ./manners { Rule }
-import ./scores { Outcome, Bests }
+import ./scores { Bests, Outcome }
 import ./storms { Storm }
 import ./try_name
 
@@ -93,17 +93,17 @@ pub fn Notebook.new() -> Notebook { Notebook { tries: [], next_number: 1 } }
 pub fn Notebook.from_saved(text: Str) -> Notebook? {
   spec as_saved = json.try_decode<Notebook>(text)
   claim (result is none) == (as_saved is none)
-  claim if result is some(book) and as_saved is some(before) {
-    book.next_number == before.next_number
-      and book.tries.size == before.tries.size
+  claim if result is some(notebook) and as_saved is some(before) {
+    notebook.next_number == before.next_number
+      and notebook.tries.size == before.tries.size
       and every at, one in before.tries {
-        book.tries[at] == Try { ..one, name: try_name.on_one_line(one.name) }
+        notebook.tries[at] == Try { ..one, name: try_name.on_one_line(one.name) }
       }
   }
 
-  book = try json.try_decode<Notebook>(text)
-  tries = book.tries.map(one => Try { ..one, name: try_name.on_one_line(one.name) })
-  Notebook { ..book, tries }
+  notebook = try json.try_decode<Notebook>(text)
+  tries = notebook.tries.map(one => Try { ..one, name: try_name.on_one_line(one.name) })
+  Notebook { ..notebook, tries }
 }
 
 pub fn Notebook.find(self, rules: [Rule]) -> Try? { @tries.first_where(one => one.rules == rules) }
@@ -266,19 +266,19 @@ pub fn Notebook.with_bests(self, bests: Bests) -> Notebook {
     }
   }
 
-  var book = copy self
+  var notebook = copy self
   for done, storm in Storm.all {
     invariant every earlier in Storm.all[..done] {
       if bests.best(earlier) is some(best) {
-        any one in book.tries { one.rules == best.rules }
+        any one in notebook.tries { one.rules == best.rules }
       }
     }
 
     best = bests.best(storm) else continue
-    if book.find(best.rules)?.score(storm) is none { book.write_down(best, bests) }
+    if notebook.find(best.rules)?.score(storm) is none { notebook.write_down(best, bests) }
   }
 
-  book
+  notebook
 }
 
 pub fn Notebook.can_pin_more(self) -> Bool { @tries.count(one => one.is_pinned) < most_pins }
@@ -342,11 +342,11 @@ pub fn Notebook.offer_name(edit self, rules: [Rule], name: Str) {
 }
 
 // The pins and the bests can never fill the notebook, so there's always a try that can go.
-pub proof fn there_is_always_room(book: Notebook, bests: Bests) {
-  claim book.tries.count(one => one.must_stay(bests)) <= 24
+pub proof fn there_is_always_room(notebook: Notebook, bests: Bests) {
+  claim notebook.tries.count(one => one.must_stay(bests)) <= 24
 
-  count_those_that_stay(book.tries, bests)
-  prove every storm: Storm { holders(book.tries, bests, storm) <= 1 } by {
-    one_holder(book, bests, storm)
+  count_those_that_stay(notebook.tries, bests)
+  prove every storm: Storm { holders(notebook.tries, bests, storm) <= 1 } by {
+    one_holder(notebook, bests, storm)
   }
 }

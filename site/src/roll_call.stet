@@ -6,10 +6,10 @@ import ./names
 import ./night { Night }
 import ./warmth { chilled_below, numb_below }
 
-pub view RollCall(record: Night, followed: Bird) {
-  live ranking = record.ranking()
+pub view RollCall(night: Night, followed: Bird) {
+  live ranking = night.ranking()
   live rank = @ranking.find(followed) else panic("every bird is ranked")
-  live chosen = "{names.full(followed)}, comfort {record.comfort(followed)}"
+  live chosen = "{names.full(followed)}, comfort {night.comfort(followed)}"
 
   fn follow_bar(event: PointerEvent) {
     bar = (event.x / event.width * F64(colony_size)).to_int_clamped(0, colony_size - 1)
@@ -19,8 +19,8 @@ pub view RollCall(record: Night, followed: Bird) {
   <section class="roll-call">
     <h2>"Roll call: all {@ranking.size} birds"</h2>
     <p class="spread">
-      "Comfort runs from {record.score()} to {record.comfort(@ranking[colony_size - 1])}, "
-      "and averages {record.average_comfort()}. Only the lowest counts. "
+      "Comfort runs from {night.score()} to {night.comfort(@ranking[colony_size - 1])}, "
+      "and averages {night.average_comfort()}. Only the lowest counts. "
       "Slide along to read anyone's story."
     </p>
     <svg
@@ -31,7 +31,7 @@ pub view RollCall(record: Night, followed: Bird) {
       on.pointerup={follow_bar(event)}
     >
       for at, bird in @ranking key at {
-        comfort = record.comfort(bird)
+        comfort = night.comfort(bird)
         <rect
           x={at}
           y={100 - comfort}
@@ -40,7 +40,7 @@ pub view RollCall(record: Night, followed: Bird) {
           fill="{heat.color(steady_warmth(comfort))}"
         />
       }
-      <path d="M {F64(@rank) + 0.4} -20 V {97 - record.comfort(followed)}"/>
+      <path d="M {F64(@rank) + 0.4} -20 V {97 - night.comfort(followed)}"/>
     </svg>
     <input
       type="range"

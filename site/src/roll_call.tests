@@ -4,8 +4,8 @@ import ./manners
 
 test "every bird has a bar, and picking one changes the story but not the score" with test_tabs {
   set_time_limit(2m)
-  (tab, record) = (open_page(), Night(:first_snow, manners.starter))
-  comforts = List.filled_by(300, bird => record.comfort(bird)).sorted()
+  (tab, night) = (open_page(), Night(:first_snow, manners.starter))
+  comforts = List.filled_by(300, bird => night.comfort(bird)).sorted()
   run_to_dawn(tab)
   expect tab.count(css(".roll-call rect")) == 300
   expect text(tab, ".spread")
@@ -22,7 +22,7 @@ test "every bird has a bar, and picking one changes the story but not the score"
   tab.pointer_up()
   expect tab.value("Bird to follow") == "101"
   tab.click("Read the story")
-  expect text(tab, ".ends b") == "{names.full(record.coldest)}, comfort 57"
+  expect text(tab, ".ends b") == "{names.full(night.coldest)}, comfort 57"
 }
 
 test "in a tie, the verdict, the story and the first bar are all the same bird's" with test_tabs {

@@ -18,10 +18,10 @@ pub fn Rulebook.new(rules: [Rule]) -> Rulebook {
   // Manners from a link or a saved best are all kept, in their order.
   claim if rules.size <= 5 { result.rules() == rules }
 
-  var book = Rulebook { lines: [], next_id: 0 }
-  for rule in rules { book.add(rule) }
+  var rulebook = Rulebook { lines: [], next_id: 0 }
+  for rule in rules { rulebook.add(rule) }
 
-  book
+  rulebook
 }
 
 pub fn Rulebook.rules(self) -> List<Rule> { @lines.map(line => line.rule) }

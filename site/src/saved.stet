@@ -4,17 +4,19 @@ import tab
 import ./manners { Rule }
 import ./night { Night }
 import ./notebook { Naming, Notebook }
-import ./scores { Outcome, Bests }
+import ./scores { Bests, Outcome }
 
-live draft_slot = storage.slot("huddle.draft", manners.starter)
+// Players' saves are under these keys, so they stay as they are.
+live own_manners_slot = storage.slot("huddle.draft", manners.starter)
 live bests_slot = storage.slot("huddle.records", Bests {})
 live notebook_slot = storage.slot("huddle.notebook", Notebook(), from_text: Notebook.from_saved)
 
-pub live last_draft = @draft_slot.value
+// The manners as the player last edited them. The editor may be showing borrowed ones.
+pub live own_manners = @own_manners_slot.value
 pub live bests = @bests_slot.value
-pub live book = @notebook_slot.value.with_bests(@bests)
+pub live notebook = @notebook_slot.value.with_bests(@bests)
 
-pub fn keep_draft(rules: List<Rule>) { @draft_slot.set(rules) }
+pub fn keep_own_manners(rules: List<Rule>) { @own_manners_slot.set(rules) }
 
 pub fn write_down(outcomes: List<Outcome>) {
   change_notebook(for_the_bests: outcomes, (it, held) => {
@@ -23,8 +25,8 @@ pub fn write_down(outcomes: List<Outcome>) {
 }
 
 // Returns false if the notebook couldn't be saved.
-pub fn put_draft_in_notebook() -> Bool {
-  own = @last_draft
+pub fn put_own_manners_in_notebook() -> Bool {
+  own = @own_manners
   change_notebook((it, held) => it.put(own, held))
   not @notebook_slot.has_failed
 }
@@ -65,18 +67,18 @@ fn bring_up_to_date() {
   @bests_slot.read_again()
   @notebook_slot.read_again()
   held = @bests
-  if @book != @notebook_slot.value { @notebook_slot.change(it => it = it.with_bests(held)) }
+  if @notebook != @notebook_slot.value { @notebook_slot.change(it => it = it.with_bests(held)) }
 }
 
 // A hidden tab may be put to sleep, and then doesn't hear what the others save.
 task catch_up {
   run while tab.visible
 
-  @draft_slot.read_again()
+  @own_manners_slot.read_again()
   bring_up_to_date()
 }
 
-live unbacked = @book.above_its_best(@bests)
+live unbacked = @notebook.above_its_best(@bests)
 
 // A score is only above its best if a save was lost or damaged, and then either may be wrong. So
 // that night is run again, which mends both. The player hasn't taken it to dawn, so it doesn't go

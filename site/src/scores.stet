@@ -8,8 +8,8 @@ import ./storms { Storm }
 pub data Outcome { storm: Storm, score: Int, rules: List<Rule> }
 pub Outcome is Json
 
-pub fn Outcome.of(record: Night) -> Outcome {
-  Outcome { storm: record.storm, score: record.score(), rules: record.rules }
+pub fn Outcome.of(night: Night) -> Outcome {
+  Outcome { storm: night.storm, score: night.score(), rules: night.rules }
 }
 
 pub fn in_every_storm(rules: [Rule]) -> List<Outcome> {

@@ -42,7 +42,7 @@ pub view ShareButton() {
 }
 
 fn copy_link() {
-  name = saved.book.find(draft.rules)?.name else ""
+  name = saved.notebook.find(draft.rules)?.name else ""
   fragment = link.encode(Link { storm: blizzard.storm, rules: draft.rules, name })
   address = "{window.origin}{window.location.pathname}#{fragment}"
   if await Copier.write(address) is :copied {

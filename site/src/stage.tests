@@ -21,10 +21,10 @@ test "the legend counts the birds as they are at the time on the clock" {
   set_time_limit(2m)
   tab = open_page()
   tab.click("Run the blizzard")
-  record = Night(:first_snow, manners.starter)
+  night = Night(:first_snow, manners.starter)
   for turns in [7, 180] {
     tab.type("Time of night", "{turns}")
-    entries = record.frames[turns - 1].entries
+    entries = night.frames[turns - 1].entries
     below = [3000, 6000, 8000].map(limit => entries.count(entry => entry.warmth < limit))
     expect text(tab, ".legend li")
       == "{300 - below[2]} too warm | {below[2] - below[1]} cozy | "

@@ -89,17 +89,17 @@ expect [0, 14, 15, 38].map(duration) == ["0 min", "56 min", "1 h", "2 h 32 min"]
 
 test "every bird's story agrees with its night" (storm: Storm, rules: [Rule; 3]) {
   set_time_limit(5m)
-  record = Night(storm, rules)
-  at_dawn = Set.of(record.frames[179].entries.map(entry => entry.spot))
+  night = Night(storm, rules)
+  at_dawn = Set.of(night.frames[179].entries.map(entry => entry.spot))
   for bird in 0..300 {
-    life = record.life(bird)
+    life = night.life(bird)
     ends_inside = every side in 0..6 { at_dawn.has(life[179].spot.beside(side)) }
 
     // These have all 181 times that the clock can show.
     inside = life.map(entry => entry.felt.is_inside()) + [ends_inside]
     warmths = life.map(entry => entry.felt.warmth) + [life[179].warmth]
 
-    tale = chapters("Bo", life, record.frames[179].ends_inside(bird))
+    tale = chapters("Bo", life, night.frames[179].ends_inside(bird))
     expect (turn_of(tale, "It never comes") is none) == inside.has(true)
     expect (turn_of(tale, "never takes a turn on the edge") is none) == inside.has(false)
     if turn_of(tale, "the worst of it") is some(turn) {

@@ -9,8 +9,8 @@ import ./draft
 import ./naming { NameButton, NameDialog }
 import ./notebook { Order, Try, most_pins, most_tries }
 import ./rating
-import ./scores
 import ./saved
+import ./scores
 import ./storms { Storm }
 import ./verdict { Stars }
 
@@ -44,7 +44,7 @@ action try_all() {
   }
 
   dawn.arrive(outcomes else scores.in_every_storm(rules))
-  tried = saved.book.find(rules) else panic("these manners were just written down")
+  tried = saved.notebook.find(rules) else panic("these manners were just written down")
   Window.focus("try-{tried.number}")
   Window.scroll_into_view("try-{tried.number}")
 }
@@ -73,12 +73,12 @@ pub view Tries() {
       <hgroup>
         <h2>"Notebook of tries"</h2>
         <p class="room">
-          "It holds {most_tries} tries, and has {saved.book.tries.size} now. To make room, the one "
+          "It holds {most_tries} tries, and has {saved.notebook.tries.size} now. To make room, the one "
           "that was last run or put here longest ago goes, unless it's pinned or holds a best."
         </p>
         <p>"Choose a score or a blank to watch that night. A crown marks each storm's highest."</p>
       </hgroup>
-      if not saved.book.tries.is_empty() {
+      if not saved.notebook.tries.is_empty() {
         <label>
           "Order by"
           <select value={edit @chosen_order}>
@@ -87,7 +87,7 @@ pub view Tries() {
         </label>
       }
     </header>
-    if saved.book.tries.is_empty() {
+    if saved.notebook.tries.is_empty() {
       <p class="no-tries">
         "No tries yet. Run a night to dawn or try all four storms, and the scores are written here."
       </p>
@@ -106,7 +106,7 @@ view TryTable(order: Order) {
     + Storm.all.map(storm => column(storm.name, storm.title))
     + [column("worst", "Worst")]
 
-  live rows = saved.book.in_order(order)
+  live rows = saved.notebook.in_order(order)
   live table =
     data_table.table(@rows, one => "{one.number}", @columns, Query { page_size: most_tries })
 
@@ -162,7 +162,7 @@ view Name(one: Try) {
 }
 
 view Manners(one: Try) {
-  if @refused == one.number and not one.is_pinned and not saved.book.can_pin_more() {
+  if @refused == one.number and not one.is_pinned and not saved.notebook.can_pin_more() {
     <p class="refusal" role="alert">
       "Only {most_pins} tries can be pinned, so that there's room for new ones. Unpin one first."
     </p>
@@ -178,7 +178,7 @@ view Manners(one: Try) {
 }
 
 view Score(one: Try, storm: Storm) {
-  live is_highest = one.score(storm) is some(score) and saved.book.highest(storm) == score
+  live is_highest = one.score(storm) is some(score) and saved.notebook.highest(storm) == score
 
   live spoken = if one.score(storm) is some(score) {
     "{score}, {rating.stars(storm, score)} of 3 stars{if @is_highest { ", highest" } else { "" }}"

@@ -132,22 +132,22 @@ test "a keyboard can choose a score, and the night plays in view with the same s
 
 // Saves 30 tries, last run in the order of their numbers. One holds all four bests.
 fn fill(tab: BrowserTab, pins: Int, best: Int = 2) {
-  var book = Notebook(), bests = Bests {}
+  var notebook = Notebook(), bests = Bests {}
   for number in 1..=30 {
     if number == best {
       for outcome in scores.in_every_storm(manners.starter) {
         bests.offer(outcome)
-        book.write_down(outcome, bests)
+        notebook.write_down(outcome, bests)
       }
     } else {
-      book.put(nth_list(number), bests)
+      notebook.put(nth_list(number), bests)
     }
 
-    if number <= pins { expect book.set_pinned(number, true) }
+    if number <= pins { expect notebook.set_pinned(number, true) }
   }
 
   store(tab, :bests, json.encode(bests))
-  store(tab, :notebook, json.encode(book))
+  store(tab, :notebook, json.encode(notebook))
 }
 
 fn run_list(tab: BrowserTab, list: Int) {

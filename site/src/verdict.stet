@@ -6,20 +6,20 @@ import ./names
 import ./night { Night }
 import ./rating
 
-pub view Verdict(record: Night) {
-  live score = record.score()
-  live star_count = rating.stars(record.storm, @score)
+pub view Verdict(night: Night) {
+  live score = night.score()
+  live star_count = rating.stars(night.storm, @score)
 
   <div class="verdict">
     <p class="score"><span class="sr-only">"Score: "</span><b>"{@score}"</b></p>
     <div>
       <h2>{rating.headline(@star_count)} <Stars count={@star_count}/></h2>
       <p class="reason">
-        "That's the comfort of {names.full(record.coldest)}, the coldest of all {colony_size}."
-        if rating.next_mark(record.storm, @score) is some(mark) { " The next star is at {mark}." }
+        "That's the comfort of {names.full(night.coldest)}, the coldest of all {colony_size}."
+        if rating.next_mark(night.storm, @score) is some(mark) { " The next star is at {mark}." }
       </p>
     </div>
-    <button on.click={read_story(record.coldest)}>
+    <button on.click={read_story(night.coldest)}>
       "Read the story" <Icon name={icons.arrow_down}/>
     </button>
   </div>

@@ -6,14 +6,14 @@ with test_tabs
 
 test "the score waits for dawn, and is the coldest bird's and not the average" {
   set_time_limit(2m)
-  (tab, record) = (open_page(), Night(:first_snow, manners.starter))
-  expect (record.score(), record.average_comfort()) == (57, 86)
+  (tab, night) = (open_page(), Night(:first_snow, manners.starter))
+  expect (night.score(), night.average_comfort()) == (57, 86)
   tab.click("Run the blizzard")
   expect text(tab, ".score b") == ""
   tab.click("Skip to dawn")
   expect text(tab, ".score b") == "57"
   expect text(tab, ".reason")
-    == "That's the comfort of {names.full(record.coldest)}, the coldest of all 300. "
+    == "That's the comfort of {names.full(night.coldest)}, the coldest of all 300. "
       + "The next star is at 65."
   expect tab.count(css(".verdict .won")) == 1
 }

@@ -16,6 +16,6 @@ proof fn count_those_that_stay(tries: [Try], bests: Bests) {
   if tries.size > 0 { count_those_that_stay(tries[1..], bests) }
 }
 
-proof fn one_holder(book: Notebook, bests: Bests, storm: Storm) {
-  claim holders(book.tries, bests, storm) <= 1
+proof fn one_holder(notebook: Notebook, bests: Bests, storm: Storm) {
+  claim holders(notebook.tries, bests, storm) <= 1
 }
