@@ -1,13 +1,13 @@
 // Where the player writes the manners.
 import icons { Icon }
 import extra/sortable { Sortable }
+import ./all_four { TryAllButton }
 import ./blizzard
 import ./draft
 import ./ice { colony_size }
 import ./manners { Action, Feeling, Place, Rule }
 import ./rulebook { Line, most_rules }
 import ./storms { turns_in_a_night }
-import ./tries { TryAllButton }
 
 // These only mean something while the list is the one that was run.
 live uses: List<Int> = if @is_on_show { @uses_on_show } else { [] }

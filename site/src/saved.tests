@@ -127,16 +127,3 @@ test "scores that can't be saved still show, and are saved with the next that ca
   tab.reload()
   expect [1, 2].map(number => try_scores(tab, number)) == ["57 21 23 18 18", "52 – – –"]
 }
-
-test "two tabs can try all four storms at the same time" {
-  set_time_limit(3m)
-  tabs = [open_page(), open_page(long_link)]
-  for either in tabs { either.click("Try all four storms") }
-  expect tabs.all(either => either.is_visible("Trying all four…"))
-  wait(1s)
-  for either in tabs {
-    expect [1, 2].map(number => try_scores(either, number)).sorted()
-      == ["57 21 23 18 18", "72 73 63 45 45"]
-    expect either.count(css(".storms .won")) == 10
-  }
-}

@@ -28,7 +28,7 @@ select { width: auto; border-color: #45597d; }
 .tries :global(tr > :nth-child(2)) { white-space: normal; }
 .tries :global(tr > :nth-child(n + 3)) { width: 5.6rem; text-align: center; }
 
-.name { display: flex; flex-wrap: wrap; align-items: center; gap: 0.2rem 0.4rem; }
+.heading { display: flex; flex-wrap: wrap; align-items: center; gap: 0.2rem 0.4rem; }
 .pin { color: var(--muted-foreground); }
 .pin[aria-pressed=true] { color: var(--primary); }
 .pin[aria-pressed=true] :global(svg) { fill: currentColor; }

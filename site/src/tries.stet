@@ -1,16 +1,13 @@
 // The notebook on the page.
 import icons { Icon }
-import worker
 import extra/data_table { Column, Query }
 import widgets/toasts
 import ./blizzard
-import ./dawn
 import ./draft
 import ./naming { NameButton, NameDialog }
 import ./notebook { Order, Try, most_pins, most_tries }
 import ./rating
 import ./saved
-import ./scores
 import ./storms { Storm }
 import ./verdict { Stars }
 
@@ -23,42 +20,6 @@ pub view NotebookButton() {
 fn open_notebook() {
   Window.focus("notebook")
   Window.scroll_to("notebook")
-}
-
-pub view TryAllButton() {
-  <button aria-busy={try_all.running} on.click={try_all()}>
-    if try_all.running { "Trying all four…" } else { "Try all four storms" }
-  </button>
-}
-
-action try_all() {
-  skip if running
-
-  rules = copy draft.rules
-
-  // Four nights take a second or more, so the page only does them itself if no worker will load.
-  outcomes = if await has_worker() {
-    await worker.run(() => scores.in_every_storm(rules))
-  } else {
-    none
-  }
-
-  dawn.arrive(outcomes else scores.in_every_storm(rules))
-  tried = saved.notebook.find(rules) else panic("these manners were just written down")
-  Window.focus("try-{tried.number}")
-  Window.scroll_into_view("try-{tried.number}")
-}
-
-// A worker has to be downloaded, which on a stalled connection never ends. An empty job loads one
-// for the real job to use, so that a slow device isn't taken for a stall.
-fn has_worker() -> Bool {
-  await race(
-    () => await worker.run(() => true) else false,
-    () => {
-      await sleep(3s)
-      false
-    },
-  )
 }
 
 const orders: List<(Text, Order)> = [("Number", Order.number)]
@@ -127,13 +88,23 @@ view TryTable(order: Order) {
 
 view Cell(one: Try, field: Text) {
   match field {
-    "try" => <Name one={one}/>
+    "try" => <Heading one={one}/>
     "manners" => <Manners one={one}/>
     "worst" => if one.worst() is some(worst) {
       <p class="worst"><small>"Worst "</small><b>"{worst}"</b></p>
     }
     else => <Score one={one} storm={Storm.from_name(field) else panic("the rest are storms")}/>
   }
+}
+
+view Heading(one: Try) {
+  <div class="heading">
+    <PinButton one={one}/>
+    <b class="try-name">"Try {one.number}"</b>
+    <NameButton one={one}/>
+    if one.rules == draft.rules { <span class="badge">"In the editor"</span> }
+    if not one.name.is_empty() { <p class="given-name"><bdi>{one.name}</bdi></p> }
+  </div>
 }
 
 // The try whose pin was just refused.
@@ -143,22 +114,16 @@ fn toggle_pin(one: Try) {
   @refused = if saved.set_pinned(one.number, not one.is_pinned) { none } else { one.number }
 }
 
-view Name(one: Try) {
-  <div class="name">
-    <button
-      class="ghost icon small pin"
-      aria-label="Pin try {one.number}"
-      aria-pressed={one.is_pinned}
-      data-tip={if one.is_pinned { "Unpin" } else { "Pin, to keep it" }}
-      on.click={toggle_pin(one)}
-    >
-      <Icon name={icons.pin}/>
-    </button>
-    <b class="try-name">"Try {one.number}"</b>
-    <NameButton one={one}/>
-    if one.rules == draft.rules { <span class="badge">"In the editor"</span> }
-    if not one.name.is_empty() { <p class="given-name"><bdi>{one.name}</bdi></p> }
-  </div>
+view PinButton(one: Try) {
+  <button
+    class="ghost icon small pin"
+    aria-label="Pin try {one.number}"
+    aria-pressed={one.is_pinned}
+    data-tip={if one.is_pinned { "Unpin" } else { "Pin, to keep it" }}
+    on.click={toggle_pin(one)}
+  >
+    <Icon name={icons.pin}/>
+  </button>
 }
 
 view Manners(one: Try) {

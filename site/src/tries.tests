@@ -77,21 +77,6 @@ test "tries are written down as the player goes" {
   expect written(tab) == own
 }
 
-test "all four storms take the manners as they were at the press, and then show their try" {
-  set_time_limit(2m)
-  tab = open_page()
-  tab.resize(360, 740)
-  tab.click("Run the blizzard")
-  tab.press_in("Try all four storms", "enter")
-  expect tab.attribute("Trying all four…", "aria-busy") == "true" and try_numbers(tab).is_empty()
-  store(tab, :own_manners, "[]")
-  wait(1s)
-  expect try_scores(tab, 1) == "57 21 23 18 18" and written(tab).is_empty()
-  row = tab.bounding_box(css("#try-1"))
-  expect tab.is_focused(css("#try-1")) and 0.0 <= row.y and row.y + row.height <= 740.0
-  expect tab.is_visible("Pause") and not tab.overflows_horizontally(css("html, .tries"))
-}
-
 test "manners in another order are another try, ties are all marked, and a Worst can be 0" {
   set_time_limit(2m)
   tab = open_page()
