@@ -24,18 +24,10 @@ pub view Biography(night: Night, bird: Bird) {
       </hgroup>
       <dl>
         <div><dt>"Average comfort"</dt><dd>"{night.comfort(bird)}"</dd></div>
+        <div><dt>"Inside"</dt><dd>{story.duration(story.turns_inside(@life))}</dd></div>
+        <div><dt>"Freezing"</dt><dd>{story.duration(story.turns_freezing(@life))}</dd></div>
         <div>
-          <dt>"Inside"</dt><dd>{story.duration(@life.count(entry => entry.felt.is_inside()))}</dd>
-        </div>
-        <div>
-          <dt>"Freezing"</dt>
-          <dd>{story.duration(story.turns_freezing(@life))}</dd>
-        </div>
-        <div>
-          <dt>"Given room"</dt>
-          <dd>
-            {@life.count(entry => entry.move is :squeezed_past(_)).with_noun("time", "times")}
-          </dd>
+          <dt>"Given room"</dt><dd>{story.times_given_room(@life).with_noun("time", "times")}</dd>
         </div>
       </dl>
       <WarmthChart life={@life}/>

@@ -1,4 +1,5 @@
-// Tells one bird's night from its record, which has an entry for each turn.
+// Tells one bird's night, in chapters and in figures, from its record, which has an entry for each
+// turn.
 import ./colony { Entry }
 import ./names
 import ./storms { minutes_in_a_turn }
@@ -125,22 +126,6 @@ fn lowest_point(name: Str, life: [Entry]) -> Chapter? {
   Chapter { turn, text: "This is the worst of it. {name} is {state}." }
 }
 
-// A turn counts if the bird ends it freezing, and the first also counts if it's freezing at dusk.
-pub fn turns_freezing(life: [Entry]) -> Int {
-  require life.size > 0
-
-  first = if min(life[0].felt.warmth, life[0].warmth) < freezing_below { 1 } else { 0 }
-  first + life[1..].count(entry => entry.warmth < freezing_below)
-}
-
-// Only the chapter on a bird's lowest point ever calls it freezing.
-pub proof fn freezing_agrees_with_the_story(name: Str, life: [Entry]) {
-  require life.size > 0
-  claim (turns_freezing(life) > 0)
-    == (lowest_point(name, life) is some(chapter)
-      and chapter.text.starts_with("This is the worst of it. {name} is freezing"))
-}
-
 fn dawn(name: Str, life: [Entry]) -> Chapter {
   ending = match Band.of(life[life.size - 1].warmth) {
     :freezing => "is too cold to look up"
@@ -161,6 +146,30 @@ fn longest_stretch(life: [Entry], counts: fn(Entry) -> Bool) -> (Int, Int)? {
   }
 
   if longest == 0 { none } else { (start, longest) }
+}
+
+// The figures that stand beside the chapters
+
+pub fn turns_inside(life: [Entry]) -> Int { life.count(entry => entry.felt.is_inside()) }
+
+pub fn times_given_room(life: [Entry]) -> Int {
+  life.count(entry => entry.move is :squeezed_past(_))
+}
+
+// A turn counts if the bird ends it freezing, and the first also counts if it's freezing at dusk.
+pub fn turns_freezing(life: [Entry]) -> Int {
+  require life.size > 0
+
+  first = if min(life[0].felt.warmth, life[0].warmth) < freezing_below { 1 } else { 0 }
+  first + life[1..].count(entry => entry.warmth < freezing_below)
+}
+
+// Only the chapter on a bird's lowest point ever calls it freezing.
+pub proof fn freezing_agrees_with_the_story(name: Str, life: [Entry]) {
+  require life.size > 0
+  claim (turns_freezing(life) > 0)
+    == (lowest_point(name, life) is some(chapter)
+      and chapter.text.starts_with("This is the worst of it. {name} is freezing"))
 }
 
 pub fn duration(turns: Int) -> Text {
