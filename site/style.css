@@ -10,8 +10,12 @@
   --secondary: #1d2c4a;
   --muted: #1d2c4a;
   --accent: #24375c;
+  --chosen: #19304f;
+  --soft-foreground: #c4d3ea;
   --muted-foreground: #9db0cf;
   --border: #24344f;
+  --strong-border: #45597d;
+  --ice: #8cdcf5;
   --primary: #ffc773;
   --primary-foreground: #231400;
   --radius: 10px;

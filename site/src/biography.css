@@ -6,7 +6,7 @@ section {
 }
 
 .figures { display: grid; align-content: start; gap: 1rem; }
-hgroup p { margin: 0; color: #8cdcf5; font-size: 0.75rem; letter-spacing: 0.1em; text-transform: uppercase; }
+hgroup p { margin: 0; color: var(--ice); font-size: 0.75rem; letter-spacing: 0.1em; text-transform: uppercase; }
 h2 { margin: 0; font: 1.6rem/1.2 var(--font-heading); }
 
 dl { display: flex; flex-wrap: wrap; gap: 0.6rem 2.2rem; margin: 0; }
@@ -15,7 +15,7 @@ dd { margin: 0; font-size: 1.25rem; }
 
 figure { margin: 0; }
 figure svg { display: block; width: 100%; height: 11rem; shape-rendering: crispEdges; }
-figure path { stroke: #c4d3ea; stroke-dasharray: 4 4; vector-effect: non-scaling-stroke; }
+figure path { stroke: var(--soft-foreground); stroke-dasharray: 4 4; vector-effect: non-scaling-stroke; }
 .inside { fill: white; }
 .hours { display: flex; justify-content: space-between; }
 .hours, figcaption { margin-top: 0.3rem; color: var(--muted-foreground); font-size: 0.78rem; }

@@ -5,7 +5,7 @@
   min-height: var(--caption-height);
   padding: 0.4rem 1.1rem;
   background: var(--card);
-  color: #c4d3ea;
+  color: var(--soft-foreground);
 }
 
 p { flex: 1; margin: 0; }

@@ -12,7 +12,7 @@ h2, p { margin: 0; }
   min-width: 0;
 }
 
-.rule select { height: 1.9rem; min-height: 0; padding-block: 0; padding-left: 0.5rem; border-color: #45597d; font-size: 0.82rem; }
+.rule select { height: 1.9rem; min-height: 0; padding-block: 0; padding-left: 0.5rem; border-color: var(--strong-border); font-size: 0.82rem; }
 .word { font-size: 0.82rem; text-align: right; white-space: nowrap; }
 .word:first-child { padding: 0.1rem 0.4rem; border-radius: 1rem; }
 

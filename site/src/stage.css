@@ -21,7 +21,7 @@ canvas:focus-visible { outline: 2px solid var(--primary); outline-offset: -6px; 
 #keys { display: none; position: absolute; inset: auto 0 0.8rem; margin: 0; pointer-events: none; color: white; font-size: 0.8rem; text-align: center; }
 canvas:focus-visible ~ #keys { display: block; }
 
-.weather, .legend { position: absolute; margin: 0; pointer-events: none; color: #c4d3ea; }
+.weather, .legend { position: absolute; margin: 0; pointer-events: none; color: var(--soft-foreground); }
 .weather { top: 0.8rem; left: 1.1rem; }
 .weather p { margin: 0; }
 .clock { font: 2rem/1.2 var(--font-heading); font-variant-numeric: lining-nums tabular-nums; color: white; }

@@ -14,7 +14,7 @@
   font-size: 0.82rem;
 }
 
-.storms :global([role=tab][aria-selected=true]) { border-color: #8cdcf5; background: #19304f; }
+.storms :global([role=tab][aria-selected=true]) { border-color: var(--ice); background: var(--chosen); }
 .outlook { margin: 0.5rem 0 0; padding: 0; color: var(--muted-foreground); }
 .outlook p { margin: 0; }
 .best { line-height: 1.6rem; }

@@ -13,8 +13,8 @@ header { display: flex; flex-wrap: wrap; align-items: end; gap: 0.6rem 2rem; }
 hgroup { flex: 1 1 22rem; }
 h2, p { margin: 0; }
 label { display: flex; align-items: center; gap: 0.6rem; white-space: nowrap; }
-select { width: auto; border-color: #45597d; }
-.no-tries { padding: 1.4rem 1rem; border: 1px dashed #45597d; border-radius: var(--radius); color: #c4d3ea; text-align: center; }
+select { width: auto; border-color: var(--strong-border); }
+.no-tries { padding: 1.4rem 1rem; border: 1px dashed var(--strong-border); border-radius: var(--radius); color: var(--soft-foreground); text-align: center; }
 
 /* The storms' names stay in view, however long the list is. */
 .tries { overflow: visible; }
@@ -22,7 +22,7 @@ select { width: auto; border-color: #45597d; }
 .tries :global(:is(tr, button)) { scroll-margin-top: 1.5rem; }
 
 .tries :global(tr) { --row-background: var(--card); outline-offset: -2px; }
-.tries :global(tr[aria-current]) { --row-background: #19304f; }
+.tries :global(tr[aria-current]) { --row-background: var(--chosen); }
 .tries :global(tr > *) { padding: 0.5rem 0.3rem; background: var(--row-background); }
 .tries :global(tr > :first-child) { width: 9.5rem; padding-left: 0.6rem; }
 .tries :global(tr > :nth-child(2)) { white-space: normal; }
@@ -33,7 +33,7 @@ select { width: auto; border-color: #45597d; }
 .pin[aria-pressed=true] { color: var(--primary); }
 .pin[aria-pressed=true] :global(svg) { fill: currentColor; }
 .refusal { margin-bottom: 0.3rem; color: var(--primary); }
-.badge { background: #8cdcf5; color: #08202b; }
+.badge { background: var(--ice); color: #08202b; }
 
 /* It's clipped so that a pile of accents can't cover the buttons above it. */
 .given-name {
@@ -47,7 +47,7 @@ select { width: auto; border-color: #45597d; }
 }
 
 ol, li { margin: 0; }
-ol { padding-left: 1.2rem; color: #c4d3ea; }
+ol { padding-left: 1.2rem; color: var(--soft-foreground); }
 li::marker { color: var(--muted-foreground); }
 
 .result {
@@ -63,7 +63,7 @@ li::marker { color: var(--muted-foreground); }
 
 .result b, .worst b { font: 1.3rem/1.2 var(--font-heading); font-variant-numeric: lining-nums; }
 .result small, .worst small { display: none; color: var(--muted-foreground); font-size: inherit; }
-.result:has(.blank) { border: 1px dashed #45597d; }
+.result:has(.blank) { border: 1px dashed var(--strong-border); }
 .result:has(.blank):not(:hover) { background: none; }
 .highest { border: 1px solid var(--primary); }
 .highest b { display: flex; align-items: center; gap: 0.2rem; color: var(--primary); }

@@ -12,7 +12,7 @@
 h2 { display: flex; flex-wrap: wrap; align-items: center; gap: 0 0.6rem; font-size: 1.05rem; }
 h2, p { margin: 0; }
 .score { font: 2.8rem/1 var(--font-heading); font-variant-numeric: lining-nums; color: var(--primary); }
-.reason { color: #c4d3ea; }
+.reason { color: var(--soft-foreground); }
 
 .stars, .stars span { display: inline-flex; gap: 0.1em; color: #64789c; }
 .stars .won { color: var(--primary); }
