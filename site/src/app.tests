@@ -1,5 +1,5 @@
 import test_tabs { css }
-import ./helpers { open_page, run_to_dawn }
+import ./helpers { open_page, run_to_dawn, text }
 
 with test_tabs
 
@@ -22,4 +22,11 @@ test "the picture and its controls fit a laptop's height" {
 test "random use doesn't break the page" {
   set_time_limit(5m)
   open_page().run_random_steps(40)
+}
+
+test "README.md's example scores 75, for two stars" {
+  set_time_limit(2m)
+  tab = open_page("/#2/first_snow/chilled-anywhere-walk_downwind/cozy-anywhere-make_room")
+  run_to_dawn(tab)
+  expect text(tab, ".score b") == "75" and tab.count(css(".verdict .won")) == 2
 }

@@ -9,6 +9,7 @@ import ./senses { Touch }
 import ./warmth { Warmth }
 import ./wind { Heading }
 
+// With one step to a turn, walkers jammed or scattered, and walking downwind hardly ever helped.
 pub const longest_walk = 20
 
 // A bird that `turned_back` tried the edge, found nowhere snugger, and came back to its own spot.
