@@ -84,7 +84,6 @@ pub proof fn opens_as_it_was_shared(shared: Link, text: Str) {
   claim decode(text) == shared
 
   parts_of_a_link(shared)
-  if not shared.name.is_empty() { a_name_reads_back(shared.name) }
   parts_read_back(shared, text.split('/').list()[front_parts(shared).size + 1..])
 }
 

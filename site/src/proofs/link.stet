@@ -70,8 +70,3 @@ proof fn same_parts(a: [u8], b: [u8]) {
   parts_rejoin(a, a.parts('/'), ['/'])
   parts_rejoin(b, b.parts('/'), ['/'])
 }
-
-proof fn a_name_reads_back(name: Str) {
-  require try_name.from_typed(name) == name and not name.is_empty()
-  claim decode_name(codec.base64_url(name)) == name
-}
